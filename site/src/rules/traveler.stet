@@ -1,0 +1,73 @@
+// One cart or boat, and how it moves from tile to tile.
+import ./map { Bridge, City, Mode, Place, Tile }
+import ./route { Route }
+
+pub type Cargo = lemons | tulips | timber | pearls | lanterns | ink
+
+// What a traveler has set out to do. Nothing on the way changes it.
+pub data Errand { cargo: Cargo, origin: Place, destination: Place }
+  where origin.mode == destination.mode and origin != destination
+
+// The ticks that it takes to cross a tile.
+pub table pace(mode: Mode) -> Int {
+  :cart => 8
+  :boat => 12
+}
+
+// A traveler crosses `tile` from its edge with `behind` to its edge with `ahead()`, and only ever
+// stops on an edge. Its route starts at the tile ahead, which it's already committed to.
+pub type Traveler {
+  pub readonly id: Int,
+  pub readonly errand: Errand,
+  pub readonly city: City,
+  pub readonly behind: Tile,
+  pub readonly tile: Tile,
+  pub readonly route: Route,
+  pub readonly ticks_left: Size = 0,
+  pub readonly ticks_stood: Size = 0,
+}
+  claim @route.mode == @errand.destination.mode and @route.goal == @errand.destination.tile
+
+pub fn Traveler.new(id: Int, errand: Errand, city: City, shut: [Bridge]) -> Traveler {
+  start = errand.origin.tile
+  route = Route(errand.destination.mode, start, errand.destination.tile, shut)
+  Traveler { id, errand, city, behind: start, tile: start, route }
+}
+
+pub fn Traveler.mode(self) -> Mode { @route.mode }
+pub fn Traveler.ahead(self) -> Tile { @route.here() }
+pub fn Traveler.is_moving(self) -> Bool { @ticks_left > 0 }
+pub fn Traveler.is_waiting(self) -> Bool { @ticks_stood > 0 }
+pub fn Traveler.has_set_out(self) -> Bool { @tile != @ahead() }
+pub fn Traveler.has_arrived(self) -> Bool { @route.is_finished() and not @is_moving() }
+
+// Whether any part of it is on the bridge or under it, from its nose to its tail.
+pub fn Traveler.is_using(self, bridge: Bridge) -> Bool {
+  bridge.tile == @ahead() or bridge.tile == @tile or (bridge.tile == @behind and @is_moving())
+}
+
+// Finds a new route if other bridges are shut than when it last looked.
+pub fn Traveler.replan(edit self, shut: [Bridge]) {
+  claim @route.shut == shut and @ahead() == (old self).ahead()
+  claim identical(self, Traveler { ..old self, route: @route })
+
+  if @route.shut != shut { @route = Route(@mode(), @ahead(), @route.goal, shut) }
+}
+
+// Goes on across its tile for one tick, unless it's already at the far edge.
+pub fn Traveler.roll(edit self) {
+  if @is_moving() { @ticks_left -= 1 }
+}
+
+// Starts across the tile ahead.
+pub fn Traveler.step(edit self) {
+  @behind = @tile
+  @tile = @ahead()
+  @route.advance()
+  @ticks_left = pace(@mode())
+  @ticks_stood = 0
+}
+
+pub fn Traveler.stand(edit self) { @ticks_stood += 1 }
+
+pub fn Traveler.change_city(edit self) { @city = @city.twin() }
