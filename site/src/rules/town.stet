@@ -1,0 +1,140 @@
+// Both cities, with their bridges and everyone who's on the move.
+import ./map { Bridge, City, Mode }
+import ./pair { Pair }
+import ./queueing
+import ./traveler { Errand, Traveler }
+
+// The pairs are in the order of Bridge.all.
+pub type Pairs = [Pair; 6]
+
+pub type Town {
+  pairs: Pairs,
+  pub readonly travelers: List<Traveler> = [],
+  pub readonly admitted: Int = 0,
+  pub readonly delivered: Int = 0,
+}
+  claim every traveler in @travelers { is_safe(@pairs, traveler) }
+  // Every route is for the bridges as they are now, in the traveler's own city.
+  claim every traveler in @travelers { is_informed(@pairs, traveler) }
+  // Nobody is lost.
+  claim @admitted == @delivered + @travelers.size
+
+// A cart is only ever on a bridge that lies flat, and a boat under one that's fully raised.
+spec fn is_safe(pairs: Pairs, traveler: Traveler) -> Bool {
+  every bridge: Bridge {
+    if traveler.is_using(bridge) {
+      pairs[Int(bridge)].is_open_to(traveler.mode(), traveler.city)
+    }
+  }
+}
+
+spec fn is_informed(pairs: Pairs, traveler: Traveler) -> Bool {
+  every bridge: Bridge {
+    traveler.route.shut.has(bridge) != pairs[Int(bridge)].admits(traveler.mode(), traveler.city)
+  }
+}
+
+// The bridges that aren't raised above start raised below.
+pub fn Town.new(raised_above: [Bridge]) -> Town {
+  var pairs = [Pair(:below); 6]
+  for bridge in raised_above { pairs[Int(bridge)] = Pair(:above) }
+
+  Town { pairs }
+}
+
+pub fn Town.pair(self, bridge: Bridge) -> Pair { @pairs[Int(bridge)] }
+
+// Whether anyone is using the bridge, or its reflection.
+pub fn Town.is_in_use(self, bridge: Bridge) -> Bool {
+  @travelers.any(traveler => traveler.is_using(bridge))
+}
+
+pub fn Town.admit(edit self, errand: Errand, city: City) {
+  shut = shut_bridges(@pairs, errand.destination.mode, city)
+  @travelers.push(Traveler(@admitted, errand, city, shut))
+  @admitted += 1
+}
+
+// Asks a pair to swing, which it will do once it's empty.
+pub fn Town.tap(edit self, tapped: Bridge) {
+  claim every bridge: Bridge { is_unmoved(old self, self, bridge) }
+  claim every bridge: Bridge {
+    (@pair(bridge).wanted != (old self).pair(bridge).wanted) == (bridge == tapped)
+  }
+
+  @pairs[Int(tapped)].tap()
+  inform(edit @travelers, @pairs)
+}
+
+pub fn Town.tick(edit self) {
+  claim every bridge: Bridge {
+    if (old self).is_in_use(bridge) { is_unmoved(old self, self, bridge) }
+  }
+
+  @swing_bridges()
+  for index in 0..@travelers.size { @move_traveler(index) }
+  @deliver()
+}
+
+spec fn is_unmoved(before: Town, after: Town, bridge: Bridge) -> Bool {
+  every city: City {
+    after.pair(bridge).lift(city) == before.pair(bridge).lift(city)
+  }
+}
+
+fn Town.swing_bridges(edit self) {
+  claim every bridge: Bridge {
+    is_unmoved(old self, self, bridge)
+      == ((old self).is_in_use(bridge) or (old self).pair(bridge).is_settled())
+  }
+
+  for bridge in Bridge.all {
+    if not @travelers.any(traveler => traveler.is_using(bridge)) { @pairs[Int(bridge)].swing() }
+  }
+
+  inform(edit @travelers, @pairs)
+}
+
+fn Town.move_traveler(edit self, index: Int) {
+  claim @pairs == old @pairs and @travelers.size == (old @travelers).size
+
+  @travelers[index].roll()
+  if @travelers[index].is_moving() or @travelers[index].has_arrived() { return }
+  if queueing.may_step(@travelers[index], @travelers) {
+    @travelers[index].step()
+  } else {
+    @travelers[index].stand()
+  }
+}
+
+fn Town.deliver(edit self) {
+  claim @pairs == old @pairs
+
+  @delivered += @travelers.count(traveler => traveler.has_arrived())
+  @travelers.retain(traveler => not traveler.has_arrived())
+}
+
+fn shut_bridges(pairs: Pairs, mode: Mode, city: City) -> List<Bridge> {
+  claim every bridge: Bridge { result.has(bridge) != pairs[Int(bridge)].admits(mode, city) }
+
+  Bridge.all.filter(bridge => not pairs[Int(bridge)].admits(mode, city))
+}
+
+// Tells everyone which bridges are shut to them.
+fn inform(edit travelers: List<Traveler>, pairs: Pairs) {
+  proved require every traveler in travelers { is_safe(pairs, traveler) }
+  claim every traveler in travelers { is_safe(pairs, traveler) and is_informed(pairs, traveler) }
+  claim travelers.size == (old travelers).size
+
+  for edit traveler in travelers {
+    traveler.replan(shut_bridges(pairs, traveler.mode(), traveler.city))
+  }
+}
+
+// The accidents that the rules are there to prevent. A boat never meets a cart at a bridge, and
+// boats are never under both bridges of a pair.
+pub proof fn nobody_collides(town: Town, bridge: Bridge, boat: Traveler, other: Traveler) {
+  require town.travelers.has(boat) and boat.mode() == :boat and boat.is_using(bridge)
+  require town.travelers.has(other) and other.is_using(bridge)
+  claim (other.mode() == :boat) == (other.city == boat.city)
+}

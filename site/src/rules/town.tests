@@ -1,0 +1,100 @@
+import ./map { Place }
+import ./pair { swing_ticks }
+
+fn errand(origin: Place, destination: Place) -> Errand {
+  Errand { cargo: :lemons, origin, destination }
+}
+
+fn run(edit town: Town, ticks: Int) {
+  for _ in 0..ticks { town.tick() }
+}
+
+fn places_ahead(town: Town) -> List<(Int, Int)> {
+  town.travelers.map(traveler => (map.column_of(traveler.ahead()), map.row_of(traveler.ahead())))
+}
+
+test "a raised bridge passes the barge above and the cart below, and stops the other two" {
+  var town = Town([:clock, :crown])
+  for city in City.all {
+    town.admit(errand(:clock_tower, :west_sea), city)
+    town.admit(errand(:market, :guildhall), city)
+  }
+
+  run(edit town, 300)
+  expect town.travelers.map(it => (it.mode(), it.city)) == [(:cart, :above), (:boat, :below)]
+  expect town.travelers.all(it => it.is_waiting()) and town.delivered == 2
+}
+
+test "a tapped pair waits for the cart on its reflection, and then swings" {
+  var town = Town([:clock])
+  town.admit(errand(:market, :guildhall), :below)
+  while not town.is_in_use(:clock) { town.tick() }
+
+  town.tap(:clock)
+  run(edit town, 24)
+  expect town.pair(:clock).lift(:below) == 0 and not town.is_in_use(:clock)
+  run(edit town, swing_ticks)
+  expect town.pair(:clock).admits(:boat, :below)
+}
+
+test "carts queue one behind another" {
+  var town = Town([:mill, :eel])
+  for _ in 0..3 { town.admit(errand(:orchards, :abbey), :above) }
+
+  run(edit town, 100)
+  expect places_ahead(town) == [(6, 3), (5, 3), (4, 3)]
+}
+
+test "a boat with no room beyond a bridge waits before it, and not under it" {
+  var town = Town([:mill])
+  for _ in 0..3 { town.admit(errand(:windmill, :west_sea), :above) }
+
+  run(edit town, 150)
+  expect places_ahead(town) == [(7, 6), (7, 5), (7, 2)]
+  expect not town.is_in_use(:mill)
+}
+
+test "a boat with an open route passes a queue" {
+  var town = Town([:glass, :salt])
+  for _ in 0..3 { town.admit(errand(:west_sea, :windmill), :above) }
+
+  town.admit(errand(:west_sea, :glasshouse), :above)
+  run(edit town, 450)
+  expect town.delivered == 1
+}
+
+type Move = admit(origin: Place, destination: Place, city: City) | tap(Bridge) | run(ticks: u8)
+
+fn play(edit town: Town, move: Move) {
+  match move {
+    :admit(origin, destination, city) => {
+      if origin.mode != destination.mode or origin == destination { return }
+      for _ in 0..3 { town.admit(errand(origin, destination), city) }
+    }
+    :tap(bridge) => town.tap(bridge)
+    :run(ticks) => for _ in 0..ticks {
+      town.tick()
+      for traveler in town.travelers {
+        expect traveler.is_moving() or not Bridge.all.any(bridge => traveler.is_using(bridge))
+      }
+    }
+  }
+}
+
+test "nobody stops on a bridge, and any jam can be cleared" (
+  raised: List<Bridge>,
+  moves: List<Move>,
+) {
+  var town = Town(raised)
+  for move in moves { play(edit town, move) }
+
+  for city in City.all {
+    for bridge in Bridge.all {
+      if town.pair(bridge).wanted != city { town.tap(bridge) }
+    }
+
+    run(edit town, 500 + 15 * town.travelers.size)
+  }
+
+  expect town.delivered == town.admitted
+}
