@@ -13,7 +13,7 @@ pub fn may_step(traveler: Traveler, everyone: [Traveler]) -> Bool {
   if is_barred(traveler.route.shut, rest[1]) { return false }
 
   // Whoever stopped on a bridge would jam it in both cities.
-  if Bridge.all.any(bridge => traveler.is_using(bridge)) { return true }
+  if traveler.is_at_a_bridge() { return true }
 
   steps = traveler.route.steps_to_barrier() else return not everyone.any(
     other => other.is_moving() and is_in_lane(other, traveler, rest[..2])

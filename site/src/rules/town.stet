@@ -1,5 +1,5 @@
 // Both cities, with their bridges and everyone who's on the move.
-import ./map { Bridge, City, Mode }
+import ./map { Bridge, City, Mode, Pool }
 import ./pair { Pair }
 import ./queueing
 import ./traveler { Errand, Traveler }
@@ -49,6 +49,13 @@ pub fn Town.is_in_use(self, bridge: Bridge) -> Bool {
   @travelers.any(traveler => traveler.is_using(bridge))
 }
 
+// The boat that a tap on a pool drops, which is the one there that has stood longest.
+pub fn Town.first_in_pool(self, pool: Pool, city: City) -> Int? {
+  boats =
+    @travelers.filter(boat => boat.city == city and boat.can_drop() and pool.covers(boat.tile))
+  boats.min_by(boat => (-boat.ticks_stood, boat.id))?.id
+}
+
 pub fn Town.admit(edit self, errand: Errand, city: City) {
   shut = shut_bridges(@pairs, errand.destination.mode, city)
   @travelers.push(Traveler(@admitted, errand, city, shut))
@@ -64,6 +71,30 @@ pub fn Town.tap(edit self, tapped: Bridge) {
 
   @pairs[Int(tapped)].tap()
   inform(edit @travelers, @pairs)
+}
+
+// Drops a boat through still water into the other city. It returns false if that can't be done.
+pub fn Town.drop_boat(edit self, id: Int) -> Bool {
+  claim result == any boat in old @travelers { boat.id == id and boat.can_drop() }
+  claim @pairs == old @pairs and @travelers.size == (old @travelers).size
+
+  // Everyone keeps their cargo, their destination and their place on the map.
+  claim every i, was in old @travelers {
+    @travelers[i].id == was.id
+      and @travelers[i].errand == was.errand
+      and @travelers[i].tile == was.tile
+      and @travelers[i].ahead() == was.ahead()
+  }
+
+  // The boat changes cities, and nobody else does.
+  claim result == any i, was in old @travelers { @travelers[i].city != was.city }
+  claim every i, was in old @travelers {
+    @travelers[i].city == was.city or (was.id == id and was.mode() == :boat and was.can_drop())
+  }
+
+  index = @travelers.find_where(boat => boat.id == id and boat.can_drop()) else return false
+  @travelers[index].change_city(shut_bridges(@pairs, :boat, @travelers[index].city.twin()))
+  true
 }
 
 pub fn Town.tick(edit self) {

@@ -63,7 +63,47 @@ test "a boat with an open route passes a queue" {
   expect town.delivered == 1
 }
 
-type Move = admit(origin: Place, destination: Place, city: City) | tap(Bridge) | run(ticks: u8)
+test "a dropped boat goes through the other city's bridge, with the same cargo and destination" {
+  var town = Town([])
+  town.admit(Errand { cargo: :tulips, origin: :west_sea, destination: :windmill }, :above)
+  run(edit town, 200)
+  expect town.drop_boat(0)
+  expect town.travelers.map(it => (it.city, it.errand.cargo, it.errand.destination))
+    == [(:below, :tulips, :windmill)]
+
+  run(edit town, 100)
+  expect town.delivered == 1
+}
+
+test "a pool drops its own city's boats, from the head of the queue" {
+  var town = Town([])
+  for _ in 0..4 { town.admit(errand(:west_sea, :windmill), :above) }
+
+  run(edit town, 200)
+  expect town.first_in_pool(:west, :below) is none and town.first_in_pool(:east, :above) is none
+  expect town.first_in_pool(:west, :above) == 0
+  expect town.drop_boat(0)
+  expect town.first_in_pool(:west, :above) == 1
+  expect town.drop_boat(1)
+  expect town.first_in_pool(:west, :above) is none
+  expect not town.drop_boat(2)
+}
+
+test "a boat in still water can't drop while its stern is under a bridge" {
+  var town = Town([:clock])
+  town.admit(errand(:clock_tower, :west_sea), :above)
+  while not Pool.basin.covers(town.travelers[0].tile) { town.tick() }
+
+  expect not town.drop_boat(0)
+  run(edit town, 12)
+  expect town.drop_boat(0)
+}
+
+type Move =
+  | admit(origin: Place, destination: Place, city: City)
+  | tap(Bridge)
+  | drop(pool: Pool, city: City)
+  | run(ticks: u8)
 
 fn play(edit town: Town, move: Move) {
   match move {
@@ -72,6 +112,7 @@ fn play(edit town: Town, move: Move) {
       for _ in 0..3 { town.admit(errand(origin, destination), city) }
     }
     :tap(bridge) => town.tap(bridge)
+    :drop(pool, city) => if town.first_in_pool(pool, city) is some(id) { expect town.drop_boat(id) }
     :run(ticks) => for _ in 0..ticks {
       town.tick()
       for traveler in town.travelers {

@@ -1,5 +1,5 @@
 // One cart or boat, and how it moves from tile to tile.
-import ./map { Bridge, City, Mode, Place, Tile }
+import ./map { Bridge, City, Mode, Place, Pool, Tile }
 import ./route { Route }
 
 pub type Cargo = lemons | tulips | timber | pearls | lanterns | ink
@@ -46,6 +46,13 @@ pub fn Traveler.is_using(self, bridge: Bridge) -> Bool {
   bridge.tile == @ahead() or bridge.tile == @tile or (bridge.tile == @behind and @is_moving())
 }
 
+pub fn Traveler.is_at_a_bridge(self) -> Bool { Bridge.all.any(bridge => @is_using(bridge)) }
+
+// A boat that's still partly under a bridge would come up inside the lowered one in the other city.
+pub fn Traveler.can_drop(self) -> Bool {
+  @mode() == :boat and Pool.all.any(pool => pool.covers(@tile)) and not @is_at_a_bridge()
+}
+
 // Finds a new route if other bridges are shut than when it last looked.
 pub fn Traveler.replan(edit self, shut: [Bridge]) {
   claim @route.shut == shut and @ahead() == (old self).ahead()
@@ -70,4 +77,9 @@ pub fn Traveler.step(edit self) {
 
 pub fn Traveler.stand(edit self) { @ticks_stood += 1 }
 
-pub fn Traveler.change_city(edit self) { @city = @city.twin() }
+// `shut` is the bridges that are shut to it in the other city.
+pub fn Traveler.change_city(edit self, shut: [Bridge]) {
+  @city = @city.twin()
+  @ticks_stood = 0
+  @replan(shut)
+}
