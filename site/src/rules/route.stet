@@ -67,6 +67,12 @@ pub fn Route.steps_to_barrier(self) -> Int? {
   @rest()[1..].find_where(tile => is_barred(@shut, tile)).map(index => index + 1)
 }
 
+// The first shut bridge on the way, if there is one.
+pub fn Route.barrier(self) -> Bridge? {
+  tile = @rest()[try @steps_to_barrier()]
+  @shut.first_where(bridge => bridge.tile == tile)
+}
+
 data Way { tiles: List<Tile>, barriers: Int }
 
 fn Way.cost(self) -> (Int, Int) { (@barriers, @tiles.size) }

@@ -13,10 +13,10 @@ const grace_seconds = 45
 // Traffic arrives for `seconds`. `good` and `perfect` are the most seconds that either city may
 // wait, for two stars and for three.
 pub table Shift | title: Str      | seconds: Int | good: Int | perfect: Int {
-  first_light   | "First Light"   | 45           | 90        | 40
-  market_day    | "Market Day"    | 75           | 200       | 100
-  spring_tide   | "Spring Tide"   | 90           | 300       | 150
-  lantern_feast | "Lantern Feast" | 120          | 500       | 300
+  first_light   | "First Light"   | 45           | 90        | 30
+  market_day    | "Market Day"    | 75           | 160       | 60
+  spring_tide   | "Spring Tide"   | 90           | 350       | 150
+  lantern_feast | "Lantern Feast" | 120          | 400       | 180
 }
 
 pub table summary(shift: Shift) -> Str {
