@@ -1,5 +1,6 @@
 @import "stet/look";
 @import "./styles/scenery.css";
+@import "./styles/board.css";
 
 @palette { color: #f2b544; gray: cool }
 
@@ -10,5 +11,3 @@
   --night: #a9b4ff;
 }
 
-.stage { position: relative; width: min(100%, 128dvh); margin: auto; }
-.stage > svg { display: block; width: 100%; }

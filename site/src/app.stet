@@ -1,7 +1,5 @@
-import ./picture/scenery { Scenery }
+import ./board { Board }
 
 view Page() {
-  <main class="dark">
-    <div class="stage"><Scenery/></div>
-  </main>
+  <main class="dark"><Board/></main>
 }

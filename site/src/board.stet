@@ -1,0 +1,43 @@
+// The picture that's played on: the scenery, and over it all that moves or can be tapped.
+import ./picture/drawbridge { Drawbridge }
+import ./picture/layout
+import ./picture/scenery { Scenery }
+import ./play
+import ./rules/map { Bridge, City }
+import ./words
+
+pub view Board() {
+  <div class="stage">
+    <Scenery/>
+    <svg
+      class="action"
+      viewBox="0 0 {layout.width} {layout.height}"
+      role="group"
+      aria-label="The two cities"
+    >
+      for city in City.all {
+        <g class="city {city.name}" transform={layout.flip_for(city)}>
+          for bridge in Bridge.all { <BridgeButton bridge={bridge} city={city}/> }
+        </g>
+      }
+    </svg>
+  </div>
+}
+
+view BridgeButton(bridge: Bridge, city: City) {
+  live linked = play.current.town.pair(bridge)
+  live state: Text = words.bridge_state(play.current.town, bridge, city)
+
+  <g
+    class="bridge"
+    class.asked={not @linked.is_settled()}
+    transform={layout.center(bridge.tile).translation()}
+    role="button"
+    aria-label="{bridge.title} Bridge {city.name}"
+    aria-description={@state}
+    on.click={play.tap(bridge)}
+  >
+    <rect class="target" x="-52" y="-36" width="104" height="72" rx="22"/>
+    <Drawbridge linked={@linked} city={city}/>
+  </g>
+}

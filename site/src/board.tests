@@ -1,0 +1,33 @@
+import test_tabs { BrowserTab, css, wait }
+import ./helpers { start, states }
+
+with test_tabs
+
+const flat = "M0 -17 l30 0 v34 L0 17 Z"
+const raised = "M0 -17 l9.3 -28.5 v34 L0 17 Z"
+
+fn deck(tab: BrowserTab, label: Str) -> Text? {
+  tab.attribute(css("[aria-label='{label}'] > g:first-of-type .deck"), "d")
+}
+
+test "a tap on a bridge, or on its reflection, swings both" {
+  tab = start()
+  expect states(tab, "Salt") == ["open to carts", "open to boats"]
+  expect deck(tab, "Salt Bridge above") == flat and deck(tab, "Salt Bridge below") == raised
+
+  tab.click(each("Salt Bridge above", "Salt Bridge below"))
+  expect states(tab, "Salt") == ["swinging", "swinging"]
+  wait(1s)
+  expect states(tab, "Salt") == ["open to boats", "open to carts"]
+  expect deck(tab, "Salt Bridge above") == raised and deck(tab, "Salt Bridge below") == flat
+  expect states(tab, "Glass") == ["open to carts", "open to boats"]
+}
+
+test "a second tap takes the first one back" {
+  tab = start()
+  tab.click("Salt Bridge above")
+  wait(400ms)
+  tab.click("Salt Bridge below")
+  wait(500ms)
+  expect states(tab, "Salt") == ["open to carts", "open to boats"]
+}
