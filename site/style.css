@@ -1,6 +1,7 @@
 @import "stet/look";
 @import "./styles/scenery.css";
 @import "./styles/board.css";
+@import "./styles/traffic.css";
 
 @palette { color: #f2b544; gray: cool }
 

@@ -3,7 +3,9 @@ import ./picture/drawbridge { Drawbridge }
 import ./picture/layout
 import ./picture/scenery { Scenery }
 import ./play
-import ./rules/map { Bridge, City }
+import ./pools { PoolButton, Splashes }
+import ./rules/map { Bridge, City, Pool }
+import ./traffic { FollowedRoute, QueueBadge, Traffic }
 import ./words
 
 pub view Board() {
@@ -17,8 +19,14 @@ pub view Board() {
     >
       for city in City.all {
         <g class="city {city.name}" transform={layout.flip_for(city)}>
+          for pool in Pool.all { <PoolButton pool={pool} city={city}/> }
+          <Splashes/>
+          <FollowedRoute city={city}/>
+          <Traffic city={city} mode={:boat}/>
           for bridge in Bridge.all { <BridgeButton bridge={bridge} city={city}/> }
+          <Traffic city={city} mode={:cart}/>
         </g>
+        for bridge in Bridge.all { <QueueBadge bridge={bridge} city={city}/> }
       }
     </svg>
   </div>

@@ -17,5 +17,19 @@
 .frame { fill: none; stroke: var(--wood); stroke-width: 5; stroke-linecap: round; }
 .frame.paint { stroke: #fffaf0; stroke-width: 3; }
 .weight { fill: var(--wood); stroke: #fffaf0; }
-.barrier { stroke: #fffaf0; stroke-width: 4.5; stroke-linecap: round; }
-.barrier-stripes { stroke: #e0383e; stroke-width: 4.5; stroke-dasharray: 6 4; }
+.gate, .buoys { stroke: #fffaf0; stroke-width: 5; stroke-linecap: round; }
+.gate.red { stroke: #e0383e; stroke-dasharray: 6 4; stroke-linecap: butt; }
+.buoys { stroke-dasharray: 0 11; }
+.buoys.red { stroke: #e0383e; stroke-dasharray: 0 22; }
+
+.mirror { fill: #dffcff; fill-opacity: 0.2; stroke: #dffcff; stroke-opacity: 0.55; stroke-width: 1.5; transition: fill-opacity 0.3s; }
+.pool.ready .mirror { fill-opacity: 0.38; stroke-opacity: 1; }
+.action .pool:not(.ready) { cursor: default; }
+.glint { stroke: #fff; stroke-width: 3; stroke-linecap: round; opacity: 0.3; }
+
+.splash { fill: none; stroke: #fff; stroke-width: 3; pointer-events: none; animation: spread 0.9s ease-out forwards; }
+@keyframes spread { from { scale: 0.3; } to { scale: 1.4; opacity: 0; } }
+
+/* A dropped boat starts as its own reflection, and turns over through the waterline. */
+.surfacing { transform-origin: 0 50%; animation: turn-over 0.45s ease-in-out; }
+@keyframes turn-over { from { scale: 1 -1; } }

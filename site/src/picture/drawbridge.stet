@@ -2,24 +2,23 @@
 import math { pi }
 import ../rules/map { City }
 import ../rules/pair { Lift, Pair, swing_ticks }
-import ./layout { Point }
 
 const leaf_length = 30.0
 const steepest_degrees = 72.0
 
 pub view Drawbridge(linked: Pair, city: City) {
+  if not linked.admits(:boat, city) {
+    <path class="buoys" d="M-22 -23 h45 M-22 27 h45"/>
+    <path class="buoys red" d="M-22 -23 h45 M-22 27 h45"/>
+  }
   for side in [1, -1] {
     <g transform="scale({side} 1)">
       <Leaf lift={linked.lift(city)}/>
       if not linked.admits(:cart, city) {
-        <Barrier from={Point { x: -41.0, y: -18.0 }} to={Point { x: -41.0, y: 18.0 }}/>
+        <path class="gate" d="M-40 -18 v36"/>
+        <path class="gate red" d="M-40 -18 v36"/>
       }
     </g>
-  }
-  if not linked.admits(:boat, city) {
-    for y in [-24, 28] {
-      <Barrier from={Point { x: -27.0, y: F64(y) }} to={Point { x: 27.0, y: F64(y) }}/>
-    }
   }
 }
 
@@ -28,7 +27,7 @@ view Leaf(lift: Lift) {
   angle = steepest_degrees * pi / 180.0 * F64(lift) / F64(swing_ticks)
   reach = (leaf_length * angle.cos()).round_to(1)
   rise = (leaf_length * angle.sin()).round_to(1)
-  frame = "M0 -17 V-44 m{-reach * 0.5} {rise * 0.5} l{reach * 1.4} {-rise * 1.4}"
+  frame = "M0 -17 V-40 m{-reach * 0.5} {rise * 0.5} l{reach * 1.4} {-rise * 1.4}"
 
   <g transform="translate({-leaf_length} 0)">
     <path class="shadow" d="M0 -12 h{reach} v35 H0 Z"/>
@@ -37,14 +36,9 @@ view Leaf(lift: Lift) {
       <path class="plank" d="M{reach * F64(plank) / 5.0} {-17.0 - rise * F64(plank) / 5.0} v34"/>
     }
     <path class="girder" d="M0 17 l{reach} {-rise}"/>
-    <path class="chain" d="M{reach * 0.9} {-44.0 - rise * 0.9} v27"/>
+    <path class="chain" d="M{reach * 0.9} {-40.0 - rise * 0.9} v27"/>
     <path class="frame" d={frame}/>
     <path class="frame paint" d={frame}/>
-    <circle class="weight" cx={-reach * 0.5} cy={-44.0 + rise * 0.5} r="4"/>
+    <circle class="weight" cx={-reach * 0.5} cy={-40.0 + rise * 0.5} r="4"/>
   </g>
-}
-
-view Barrier(from: Point, to: Point) {
-  <line class="barrier" x1={from.x} y1={from.y} x2={to.x} y2={to.y}/>
-  <line class="barrier-stripes" x1={from.x} y1={from.y} x2={to.x} y2={to.y}/>
 }

@@ -49,6 +49,11 @@ pub fn Town.is_in_use(self, bridge: Bridge) -> Bool {
   @travelers.any(traveler => traveler.is_using(bridge))
 }
 
+// How many are standing in one city because this bridge is shut, including those out of sight.
+pub fn Town.queue_at(self, bridge: Bridge, city: City) -> Int {
+  @travelers.count(it => it.city == city and it.is_waiting() and it.route.barrier() == bridge)
+}
+
 // The boat that a tap on a pool drops, which is the one there that has stood longest.
 pub fn Town.first_in_pool(self, pool: Pool, city: City) -> Int? {
   boats =

@@ -1,0 +1,77 @@
+// The travelers on the board, and the count of those who wait at each bridge.
+import ./picture/layout { Point }
+import ./picture/pose { pose_of, pulled_over }
+import ./picture/vehicles { Boat, Cart }
+import ./play
+import ./rules/map { Bridge, City, Mode }
+import ./rules/traveler { Traveler }
+
+const long_queue = 4
+
+pub view Traffic(city: City, mode: Mode) {
+  // Those nearer the waterline are drawn later, so that they pass in front.
+  live in_sight = play.current.town.travelers
+    .filter(it => it.city == city and it.mode() == mode and it.has_set_out())
+    .sorted_by(it => pose_of(it, 0.0).position.y.to_int_clamped(0, 1000))
+
+  for mover in @in_sight key mover.id {
+    <g class.surfacing={play.splashes.any(splash => splash.boat_id == mover.id)}>
+      <Vehicle mover={mover}/>
+    </g>
+  }
+}
+
+// It answers as soon as it's pressed, since it may have moved on by the end of a click.
+view Vehicle(mover: Traveler) {
+  live placed = pose_of(mover, play.between_ticks)
+  live aside = pulled_over(mover, play.current.town.travelers)
+
+  <g
+    class="vehicle {mover.mode().name}"
+    class.crossing={mover.is_at_a_bridge()}
+    class.waiting={mover.is_waiting()}
+    transform={@placed.position.translation()}
+    opacity={@placed.opacity.round_to(2)}
+    on.pointerdown={if event.button == 0 { play.tap_traveler(mover.id) }}
+  >
+    <g class="body" style.translate="{@aside.x}px {@aside.y}px">
+      <circle class="reach" class.droppable={mover.can_drop()} r="25"/>
+      match mover.mode() {
+        :cart => <Cart cargo={mover.errand.cargo} heading={@placed.heading}/>
+        :boat => <Boat cargo={mover.errand.cargo} degrees={@placed.degrees()}/>
+      }
+    </g>
+  </g>
+}
+
+pub view FollowedRoute(city: City) {
+  if play.followed is some(mover) and mover.city == city {
+    points = mover.route.rest().map(layout.center).map(point => "{point.x},{point.y}")
+    goal = layout.center(mover.route.goal)
+
+    <g class="route">
+      <polyline points={points.join(" ")}/>
+      // Some goals are just out of sight.
+      <circle cx={goal.x.clamp(10.0, layout.width - 10.0)} cy={goal.y} r="8"/>
+    </g>
+  }
+}
+
+pub view QueueBadge(bridge: Bridge, city: City) {
+  live count = play.current.town.queue_at(bridge, city)
+  live position = (layout.center(bridge.tile) + Point { x: 76.0, y: -56.0 }).seen_in(city)
+
+  if @count > 0 {
+    <g
+      class="queue"
+      class.long={@count >= long_queue}
+      transform={@position.translation()}
+      role="img"
+      aria-label="{@count} waiting at {bridge.title} Bridge {city.name}"
+    >
+      <rect x="-26" y="-14" width="52" height="28" rx="14"/>
+      <path d="M-17 -7 h10 l-10 14 h10 Z"/>
+      <text x="9">"{@count}"</text>
+    </g>
+  }
+}

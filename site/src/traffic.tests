@@ -1,0 +1,41 @@
+// The times and places here are worked out by hand from the first shift's timetable.
+import test_tabs { css, role, wait }
+import ./helpers { start, states }
+
+with test_tabs
+
+test "a badge counts those who stand at each bridge, in their own city" {
+  tab = start()
+  wait(9s)
+  expect tab.count(css(".queue")) == 0
+
+  wait(10s)
+  expect tab.texts(css(".queue text")) == ["2", "1", "1"]
+  expect tab.is_visible(role(:img, "1 waiting at Glass Bridge below"))
+  expect tab.attribute(role(:img, "2 waiting at Eel Bridge above"), "transform")
+    == "translate(362.0 268.0)"
+  expect tab.attribute(role(:img, "1 waiting at Clock Bridge below"), "transform")
+    == "translate(626.0 732.0)"
+
+  tab.click("Clock Bridge below")
+  wait(1s)
+  expect tab.texts(css(".queue text")) == ["3", "1"]  // A third cart has reached Eel Bridge.
+  expect not tab.is_visible(role(:img, "1 waiting at Clock Bridge below"))
+}
+
+test "a cart is drawn with its cargo, on the right of the street and short of the raised bridge" {
+  tab = start()
+  wait(10s)
+  expect tab.attribute(css(".above .cart.waiting"), "transform") == "translate(352.0 316.0)"
+  expect tab.count(css(".above .cart.waiting .tulips")) == 1
+}
+
+test "a bridge that's tapped with a barge under it stays up until the barge is through" {
+  tab = start()
+  wait(6s)
+  tab.click("Eel Bridge below")
+  wait(1s)
+  expect states(tab, "Eel") == ["clearing", "clearing"]
+  wait(1.5s)
+  expect states(tab, "Eel") == ["open to carts", "open to boats"]
+}
