@@ -2,13 +2,42 @@
 @import "./styles/scenery.css";
 @import "./styles/board.css";
 @import "./styles/traffic.css";
+@import "./styles/desk.css";
 
 @palette { color: #f2b544; gray: cool }
 
 :root {
   --font-heading: "Iowan Old Style", "Palatino Linotype", Palatino, Georgia, "Liberation Serif", serif;
-  --background: #10132b;
+  --ink: #10132b;
+  --well: #ffffff0d;
+  --rule: #ffffff24;
+  --quiet: #b4b9d9;
   --day: #f7c35c;
   --night: #a9b4ff;
 }
 
+
+/* The board is as large as the window's height allows, with the desk beside it. */
+main {
+  display: grid;
+  grid-template: "board title" auto "board desk" 1fr / minmax(0, calc((100dvh - 1.5rem) * 1100 / 856)) 19rem;
+  gap: 0.75rem 1.25rem;
+  place-content: center;
+  min-height: 100dvh;
+  padding: 0.75rem;
+  background: radial-gradient(120% 90% at 40% 0, #232a58, var(--ink));
+}
+
+h1 { grid-area: title; margin: 0.25rem 0 0; font-size: 1.55rem; font-weight: 400; color: var(--day); }
+h2 { font-family: var(--font-heading); font-weight: 400; }
+h1 span { color: var(--night); font-style: italic; }
+
+.stage { grid-area: board; align-self: start; border-radius: 14px; overflow: hidden; box-shadow: 0 0 0 1px var(--rule), 0 12px 40px #0008; }
+.desk { grid-area: desk; }
+
+@media (max-aspect-ratio: 1) or (max-width: 40rem) {
+  main { grid-template: "title" auto "board" auto "desk" 1fr / minmax(0, 1fr); gap: 0.6rem; padding: 0.4rem 0 1rem; }
+  h1 { text-align: center; font-size: 1.25rem; }
+  .stage { border-radius: 0; }
+  .desk { padding-inline: 0.75rem; }
+}

@@ -1,12 +1,10 @@
 import ./board { Board }
-import ./play
-import ./words
+import ./panel { Panel }
 
 view Page() {
   <main class="dark">
+    <h1>"The City " <span>"and Its Reflection"</span></h1>
     <Board/>
-    <p class="caption" role="status">
-      if play.followed is some(mover) { {words.errand(mover)} }
-    </p>
+    <section class="desk"><Panel/></section>
   </main>
 }

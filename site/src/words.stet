@@ -14,3 +14,16 @@ pub fn errand(mover: Traveler) -> Text {
   "A {mover.mode().name} of {mover.errand.cargo.name} in {mover.city.title}, "
     + "bound for {mover.errand.destination.title}."
 }
+
+// A hint that suits what's happening now.
+pub fn advice(scene: Town) -> Str {
+  if Bridge.all.any(bridge => scene.is_in_use(bridge) and not scene.pair(bridge).is_settled()) {
+    "That pair is in use. It will swing as soon as both bridges are clear."
+  } else if scene.travelers.any(it => it.is_waiting() and it.can_drop()) {
+    "A boat is waiting in still water. Tap it to drop it into the other city."
+  } else {
+    "Tap a bridge to swing it and its reflection. Tap a cart to see its route."
+  }
+}
+
+pub fn clock(seconds: Int) -> Text { "{seconds / 60}:{(seconds % 60).zero_pad(2)}" }
