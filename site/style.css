@@ -3,6 +3,7 @@
 @import "./styles/board.css";
 @import "./styles/traffic.css";
 @import "./styles/desk.css";
+@import "./styles/menu.css";
 
 @palette { color: #f2b544; gray: cool }
 

@@ -1,10 +1,24 @@
 import ./board { Board }
+import ./menu { Menu, PauseBanner, StartBanner }
 import ./panel { Panel }
+import ./play
 
 view Page() {
-  <main class="dark">
+  <main class="dark" id="top">
     <h1>"The City " <span>"and Its Reflection"</span></h1>
-    <Board/>
-    <section class="desk"><Panel/></section>
+    <Board>
+      if play.phase == :choosing { <StartBanner/> }
+      if play.phase == :paused { <PauseBanner/> }
+    </Board>
+    <section class="desk">
+      if play.phase == :choosing { <Menu/> } else { <Panel/> }
+    </section>
   </main>
+}
+
+// On a phone the shifts are listed below the board, which may have been scrolled out of sight.
+task show_board {
+  run while play.phase == :playing
+
+  Window.scroll_to("top")
 }

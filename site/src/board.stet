@@ -8,8 +8,9 @@ import ./rules/map { Bridge, City, Pool }
 import ./traffic { FollowedRoute, QueueBadge, Traffic }
 import ./words
 
-pub view Board() {
-  <div class="stage">
+// `children` is laid over the harbor.
+pub view Board(children: view()) {
+  <div class="stage {play.phase.name}">
     <Scenery/>
     <svg
       class="action"
@@ -29,6 +30,7 @@ pub view Board() {
         for bridge in Bridge.all { <QueueBadge bridge={bridge} city={city}/> }
       }
     </svg>
+    children()
   </div>
 }
 

@@ -4,6 +4,7 @@ import test_tabs { BrowserTab, css, open_tab }
 pub fn start() -> BrowserTab {
   tab = open_tab("/")
   tab.set_frame_rate(20)
+  tab.click("Start First Light")
   tab
 }
 

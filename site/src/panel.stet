@@ -8,6 +8,14 @@ import ./words
 pub view Panel() {
   <header>
     <h2>{play.current.shift.title}</h2>
+    <button
+      class="ghost icon"
+      aria-label="Pause"
+      aria-pressed={play.phase == :paused}
+      on.click={play.toggle_pause()}
+    >
+      <Icon name={icons.pause}/>
+    </button>
   </header>
   <dl class="progress">
     <div><dt>"Closing bell"</dt><dd>{words.clock(play.current.seconds_left())}</dd></div>

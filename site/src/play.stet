@@ -2,15 +2,20 @@
 import ./picture/layout { Point }
 import ./picture/pose { pose_of }
 import ./rules/game { Game }
+import ./rules/keeper
 import ./rules/map { Bridge, City, Pool }
-import ./rules/shift { ticks_per_second }
+import ./rules/shift { Shift, ticks_per_second }
 
 const tick_ms = 1000.0 / F64(ticks_per_second)
 
 // A hidden tab gets no frames, so a long gap counts as a short one.
 const longest_frame_ms = 250.0
 
-pub var current = Game(:first_light)
+// While a shift is being chosen, the game plays itself.
+pub type Phase = choosing | playing | paused | finished
+
+pub var phase = Phase.choosing
+pub var current = demonstration()
 
 // How far the clock is from one tick to the next, from 0 to 1, so that movement is drawn smoothly.
 pub var between_ticks = 0.0
@@ -25,6 +30,8 @@ var followed_id: Int? = none
 pub live followed = @current.town.travelers.first_where(it => it.id == @followed_id)
 
 task keep_time {
+  run while @phase == :choosing or @phase == :playing
+
   var last_frame = await Window.next_frame()
   loop {
     now = await Window.next_frame()
@@ -32,19 +39,52 @@ task keep_time {
     last_frame = now
     while @between_ticks >= 1.0 {
       @between_ticks -= 1.0
-      @current.tick()
+      tick()
     }
   }
 }
 
-pub fn tap(bridge: Bridge) { @current.town.tap(bridge) }
+fn tick() {
+  if @phase == :choosing {
+    keeper.play_tick(edit @current)
+    if @current.is_over() { @current = Game(@current.shift) }
+  } else {
+    @current.tick()
+    if @current.is_over() { @phase = :finished }
+  }
+}
 
-pub fn follow(id: Int) { @followed_id = id }
+// It starts some way in, so that the streets are busy from the first frame.
+fn demonstration() -> Game {
+  var shown = Game(:lantern_feast)
+  for _ in 0..12 * ticks_per_second { keeper.play_tick(edit shown) }
+
+  shown
+}
+
+fn begin(take next: Game, next_phase: Phase) {
+  @current = next
+  @phase = next_phase
+  @between_ticks = 0.0
+  @followed_id = none
+  @splashes = []
+}
+
+pub fn start(chosen: Shift) { begin(Game(chosen), :playing) }
+pub fn leave() { begin(demonstration(), :choosing) }
+
+pub fn toggle_pause() {
+  if @phase == :playing { @phase = :paused } else if @phase == :paused { @phase = :playing }
+}
+
+pub fn tap(bridge: Bridge) {
+  if @phase == :playing { @current.town.tap(bridge) }
+}
 
 // Follows a traveler, and drops it if it's a boat in still water.
 pub fn tap_traveler(id: Int) {
-  follow(id)
-  if @current.town.drop_boat(id) and @followed is some(boat) {
+  @followed_id = id
+  if @phase == :playing and @current.town.drop_boat(id) and @followed is some(boat) {
     @drops += 1
     show_splash(Splash {
       number: @drops,

@@ -1,11 +1,11 @@
 .stage { position: relative; user-select: none; touch-action: manipulation; -webkit-tap-highlight-color: transparent; }
 .stage > svg { display: block; width: 100%; }
 .action { position: absolute; inset: 0; will-change: transform; }
-.action [role="button"] { cursor: pointer; }
+.playing :is(.bridge, .pool.ready), .vehicle { cursor: pointer; }
 
 .target { fill: transparent; stroke: transparent; stroke-width: 3; }
 @media (hover: hover) {
-  .bridge:hover .target { fill: #ffffff30; stroke: #ffffffa0; }
+  .playing .bridge:not(.asked):hover .target { fill: #ffffff30; stroke: #ffffffa0; }
 }
 .bridge.asked .target { fill: #ffb02e40; stroke: #ff9f1c; stroke-dasharray: 9 6; }
 
@@ -24,7 +24,6 @@
 
 .mirror { fill: #dffcff; fill-opacity: 0.2; stroke: #dffcff; stroke-opacity: 0.55; stroke-width: 1.5; transition: fill-opacity 0.3s; }
 .pool.ready .mirror { fill-opacity: 0.38; stroke-opacity: 1; }
-.action .pool:not(.ready) { cursor: default; }
 .glint { stroke: #fff; stroke-width: 3; stroke-linecap: round; opacity: 0.3; }
 
 .splash { fill: none; stroke: #fff; stroke-width: 3; pointer-events: none; animation: spread 0.9s ease-out forwards; }

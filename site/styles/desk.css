@@ -1,7 +1,7 @@
 .desk { display: flex; flex-direction: column; gap: 0.7rem; font-variant-numeric: tabular-nums; }
 .desk :is(h2, p, dl, dd, ul), .tally p { margin: 0; }
 .desk > header { display: flex; align-items: center; gap: 0.25rem; }
-.desk h2 { flex: 1; font-size: 1.4rem; }
+.desk h2 { margin-inline-end: auto; font-size: 1.4rem; }
 
 .progress { display: flex; justify-content: space-between; }
 .progress div { display: flex; align-items: baseline; gap: 0.5rem; }

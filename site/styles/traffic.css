@@ -11,7 +11,7 @@
 
 .horse { fill: var(--horse); }
 .legs { stroke: var(--horse); stroke-width: 2; stroke-linecap: round; animation: trot 0.2s infinite alternate; }
-.waiting .legs { animation: none; }
+:is(.waiting, .paused, .finished) .legs { animation: none; }
 @keyframes trot { from { transform: skewX(-16deg); } to { transform: skewX(16deg); } }
 .wagon { fill: var(--wagon); stroke: var(--outline); stroke-linejoin: round; }
 .wheel { fill: #f6e2b8; stroke: var(--outline); stroke-width: 2; }
@@ -33,7 +33,7 @@
 .queue.long rect { fill: #cf2b36; stroke: #fff; }
 
 .reach { fill: transparent; }
-.reach.droppable { fill: #ffffff38; stroke: #fff; stroke-width: 2; cursor: pointer; }
+.reach.droppable { fill: #ffffff38; stroke: #fff; stroke-width: 2; }
 
 .route { fill: none; stroke: var(--route); stroke-width: 5; stroke-linecap: round; pointer-events: none; }
 .route polyline { stroke-dasharray: 0 11; }

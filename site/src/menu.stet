@@ -1,0 +1,60 @@
+// How to play, and the shifts to choose from.
+import icons { Icon }
+import ./play
+import ./rules/map { City }
+import ./rules/shift { Shift, summary }
+
+pub view Menu() {
+  <p class="lede">
+    "You keep the drawbridges of " <b class="day">{City.above.title}</b> " and of "
+    <b class="night">{City.below.title}</b> ", which hangs beneath it. Keep neither one waiting."
+  </p>
+  <ul class="how">
+    <li>
+      <Icon name={icons.pointer}/>
+      <span><b>"Tap a bridge. "</b> "As it rises for boats, its reflection falls for carts."</span>
+    </li>
+    <li>
+      <Icon name={icons.route}/>
+      <span><b>"Carts go round "</b> "if any way is open. Boats can only wait."</span>
+    </li>
+    <li>
+      <Icon name={icons.sailboat}/>
+      <span><b>"Tap a boat in still water "</b> "to drop it into the other city."</span>
+    </li>
+  </ul>
+  <h2>"Choose a shift"</h2>
+  <div class="shifts">
+    for choice in Shift.all { <ShiftButton choice={choice}/> }
+  </div>
+}
+
+view ShiftButton(choice: Shift) {
+  <button
+    class="plain"
+    aria-label={choice.title}
+    aria-describedby="about-{choice.name}"
+    on.click={play.start(choice)}
+  >
+    <b>{choice.title}</b>
+    <span id="about-{choice.name}"><small>{summary(choice)}</small></span>
+  </button>
+}
+
+pub view StartBanner() {
+  <div class="banner">
+    <button class="primary" autofocus on.click={play.start(:first_light)}>
+      <Icon name={icons.play}/>"Start First Light"
+    </button>
+  </div>
+}
+
+pub view PauseBanner() {
+  <div class="banner">
+    <button class="primary" autofocus on.click={play.toggle_pause()}>
+      <Icon name={icons.play}/>"Resume"
+    </button>
+    <button on.click={play.start(play.current.shift)}>"Start over"</button>
+    <button on.click={play.leave()}>"All shifts"</button>
+  </div>
+}

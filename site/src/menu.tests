@@ -1,0 +1,62 @@
+import test_tabs { css, open_tab, wait }
+import ./helpers { start, states }
+
+with test_tabs
+
+test "the cities are busy behind the menu, and a chosen shift starts afresh" {
+  tab = open_tab("/")
+  expect tab.count(css(".vehicle")) > 5
+
+  tab.click("Market Day")
+  expect tab.texts(css("h2")) == ["Market Day"]
+  expect tab.texts(css(".progress dd")) == ["2:00", "0 of 56"]
+  expect tab.texts(css(".total strong")) == ["0 s", "0 s"]
+  expect tab.texts(css(".goals li"))
+    == ["Everyone home by the bell", "…and neither city over 160 s", "…and neither city over 60 s"]
+  expect tab.count(css(".vehicle")) == 0
+}
+
+test "a pause stops the clock, and takes no taps" {
+  tab = start()
+  wait(5.2s)
+  tab.click("Pause")
+  expect tab.count(css(".above .droppable")) == 1
+  tab.click("Glass Bridge above")
+  tab.click(css(".above .droppable"))
+  wait(30s)
+  expect tab.texts(css(".progress dd")) == ["1:25", "0 of 21"]
+  expect tab.count(css(".above .droppable")) == 1
+
+  tab.click("Resume")
+  wait(1s)
+  expect tab.texts(css(".progress dd")) == ["1:24", "0 of 21"]
+  expect states(tab, "Glass") == ["open to carts", "open to boats"]
+}
+
+test "nobody waits while the tab is hidden" {
+  tab = start()
+  tab.hide()
+  wait(1m)
+  tab.show()
+  wait(200ms)
+  expect tab.texts(css(".progress dd")) == ["1:30", "0 of 21"]
+}
+
+test "starting over puts the bridges back, and forgets who was followed" {
+  tab = start()
+  tab.click("Glass Bridge above")
+  wait(2s)
+  tab.click(css(".above .boat"))
+  tab.click("Pause")
+  tab.click("Start over")
+  wait(2s)
+  expect states(tab, "Glass") == ["open to carts", "open to boats"]
+  expect tab.count(css(".above .boat")) == 1 and tab.count(css(".route")) == 0
+}
+
+test "a shift can be left for the menu" {
+  tab = start()
+  tab.click("Pause")
+  tab.click("All shifts")
+  expect tab.is_visible("Choose a shift")
+}

@@ -1,0 +1,17 @@
+.lede { font: 1.1rem/1.35 var(--font-heading); }
+.day { color: var(--day); }
+.night { color: var(--night); }
+
+.how { display: grid; gap: 0.5rem; padding: 0; list-style: none; color: var(--quiet); font-size: 0.9rem; line-height: 1.35; }
+.how li { display: flex; align-items: center; gap: 0.75rem; margin: 0; }
+.how svg { flex: none; width: 1.3rem; height: 1.3rem; color: var(--night); }
+.how b { color: var(--foreground); }
+
+.shifts { display: grid; gap: 0.4rem; }
+.shifts button { position: relative; display: grid; justify-content: start; gap: 0; padding: 0.5rem 0.8rem; border: 1px solid var(--rule); border-radius: 10px; background: var(--well); text-align: start; }
+.shifts button:hover { border-color: var(--day); }
+.shifts b { font: 1.15rem var(--font-heading); }
+.shifts small { color: var(--quiet); }
+
+.banner { position: absolute; top: 50%; left: 50%; translate: -50% -50%; display: flex; gap: 0.4rem; width: max-content; padding: 0.4rem; border-radius: 2rem; background: #10132bb0; }
+.banner button { min-height: 2.6rem; padding-inline: 1.1rem; border-radius: 2rem; font-size: 1rem; }
