@@ -7,6 +7,9 @@
 
 @palette { color: #f2b544; gray: cool }
 
+/* The look's grays become the night city's blues. */
+.dark { --card: #191d40; --popover: #191d40; --secondary: #303668; --muted: #262b57; --accent: #303668; --border: var(--rule); }
+
 :root {
   --font-heading: "Iowan Old Style", "Palatino Linotype", Palatino, Georgia, "Liberation Serif", serif;
   --ink: #10132b;

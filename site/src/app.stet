@@ -2,6 +2,7 @@ import ./board { Board }
 import ./menu { Menu, PauseBanner, StartBanner }
 import ./panel { Panel }
 import ./play
+import ./verdict { Verdict }
 
 view Page() {
   <main class="dark" id="top">
@@ -13,6 +14,7 @@ view Page() {
     <section class="desk">
       if play.phase == :choosing { <Menu/> } else { <Panel/> }
     </section>
+    if play.phase == :finished { <Verdict/> }
   </main>
 }
 

@@ -1,4 +1,5 @@
-import test_tabs { BrowserTab, css, open_tab }
+import test_tabs { BrowserTab, open_tab, wait }
+import ./rules/map { Bridge }
 
 // Opens the page at the start of the first shift, with a frame for each tick.
 pub fn start() -> BrowserTab {
@@ -13,4 +14,16 @@ pub fn states(tab: BrowserTab, bridge: Str) -> List<Text> {
   ["above", "below"].map(
     city => tab.attribute("{bridge} Bridge {city}", "aria-description") else ""
   )
+}
+
+// Wins the first shift slowly, by letting everyone queue and then clearing each city in turn.
+pub fn win_first_light(tab: BrowserTab) {
+  tab.set_frame_rate(5)
+  wait(45s)
+  for bridge in ["Mill", "Clock", "Eel"] { tab.click("{bridge} Bridge above") }
+
+  wait(24s)
+  for bridge in Bridge.all { tab.click("{bridge.title} Bridge below") }
+
+  wait(20s)
 }

@@ -1,5 +1,7 @@
 // What the page says about the game.
+import ./rules/game { Outcome }
 import ./rules/map { Bridge, City }
+import ./rules/shift { Shift }
 import ./rules/town { Town }
 import ./rules/traveler { Traveler }
 
@@ -27,3 +29,19 @@ pub fn advice(scene: Town) -> Str {
 }
 
 pub fn clock(seconds: Int) -> Text { "{seconds / 60}:{(seconds % 60).zero_pad(2)}" }
+
+pub fn comparison(outcome: Outcome) -> Text {
+  if outcome.above == outcome.below { return "The two cities waited just as long" }
+  slower = if outcome.above > outcome.below { City.above } else { City.below }
+  gap = (outcome.above - outcome.below).abs()
+  "{slower.title} waited {gap.with_commas()} s longer than {slower.twin().title}"
+}
+
+pub fn next_goal(outcome: Outcome, played: Shift) -> Text {
+  match outcome.stars(played) {
+    0 => "The bell rang with {outcome.stranded} still on the way. Get everyone home for a star."
+    1 => "Everyone got home. Keep both cities to {played.good} s for a second star."
+    2 => "Well kept. Hold both cities to {played.perfect} s for the third star."
+    else => "Each city is sure that it's your favorite."
+  }
+}

@@ -15,3 +15,11 @@
 
 .banner { position: absolute; top: 50%; left: 50%; translate: -50% -50%; display: flex; gap: 0.4rem; width: max-content; padding: 0.4rem; border-radius: 2rem; background: #10132bb0; }
 .banner button { min-height: 2.6rem; padding-inline: 1.1rem; border-radius: 2rem; font-size: 1rem; }
+
+.verdict { width: min(30rem, 100vw - 1rem); max-width: none; border: 1px solid var(--rule); border-radius: 18px; }
+.verdict hgroup { display: grid; justify-items: center; gap: 0.4rem; text-align: center; }
+.verdict hgroup > * { margin: 0; }
+.verdict hgroup p { color: var(--quiet); }
+.verdict h2 { font-size: 1.5rem; }
+.verdict .stars svg { width: 2.6rem; height: 2.6rem; stroke-width: 1.2; }
+.verdict .chart { height: clamp(3rem, 100dvh - 34rem, 7rem); }

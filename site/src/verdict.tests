@@ -1,0 +1,52 @@
+import test_tabs { css, wait }
+import ./helpers { start, win_first_light }
+import ./rules/game { Game }
+import ./rules/map { Mode }
+
+with test_tabs
+
+// Times a neglected shift by watching who doesn't move, without the ledgers.
+fn seconds_stood(city: City, mode: Mode) -> Int {
+  var watched = Game(:first_light), ticks = 0
+  while not watched.is_over() {
+    watched.tick()
+    ticks += watched.town.travelers.count(
+      it => it.city == city and it.mode() == mode and it.ticks_left == 0
+    )
+  }
+
+  ticks / 20
+}
+
+test "the bell ends a neglected shift, and the result compares the cities" {
+  tab = start()
+  tab.set_frame_rate(5)
+  wait(90.5s)
+  expect not tab.is_visible("Try again")
+  wait(1s)
+
+  // Eight of the nine carts above are stuck. Below, so are two carts and three boats.
+  above = seconds_stood(:above, :cart)
+  (carts, boats) = (seconds_stood(:below, :cart), seconds_stood(:below, :boat))
+  expect tab.texts(css(".verdict h2"))
+    == ["Solena waited {above - carts - boats} s longer than Anelos"]
+  expect tab.texts(css(".verdict .total strong")) == ["{above} s", "{carts + boats} s"]
+  expect tab.texts(css(".verdict tbody tr > *"))
+    == ["Solena", "{above} s", "0 s", "8", "Anelos", "{carts} s", "{boats} s", "5"]
+  expect tab.has_text(css(".next-goal"), "with 13 still on the way")
+  expect tab.count(css(".verdict .won")) == 0 and not tab.is_visible("Next shift")
+
+  tab.click("Try again")
+  expect tab.texts(css(".progress dd")) == ["1:30", "0 of 21"]
+}
+
+test "getting everyone home wins a star, and leads to the next shift" {
+  tab = start()
+  win_first_light(tab)
+  expect tab.count(css(".verdict .won")) == 1
+  expect tab.is_visible("Everyone got home. Keep both cities to 90 s for a second star.")
+
+  tab.click("Next shift")
+  wait(2.5s)
+  expect tab.texts(css(".progress dd")) == ["1:58", "0 of 56"]
+}

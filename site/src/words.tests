@@ -1,0 +1,10 @@
+fn waited(above: Int, below: Int) -> Outcome { Outcome { above, below, stranded: 0 } }
+
+expect comparison(waited(40, 28)) == "Solena waited 12 s longer than Anelos"
+expect comparison(waited(5, 1205)) == "Anelos waited 1,200 s longer than Solena"
+expect comparison(waited(0, 0)) == "The two cities waited just as long"
+
+expect next_goal(waited(31, 0), :first_light).contains("to 30 s for the third star")
+expect next_goal(waited(30, 30), :first_light).contains("favorite")
+
+expect clock(65) == "1:05"
