@@ -1,6 +1,8 @@
 // How to play, and the shifts to choose from.
 import icons { Icon }
+import ./panel { Stars }
 import ./play
+import ./records
 import ./rules/map { City }
 import ./rules/shift { Shift, summary }
 
@@ -37,14 +39,22 @@ view ShiftButton(choice: Shift) {
     on.click={play.start(choice)}
   >
     <b>{choice.title}</b>
-    <span id="about-{choice.name}"><small>{summary(choice)}</small></span>
+    <span id="about-{choice.name}">
+      <small>{summary(choice)}</small>
+      <small class="best">
+        if records.best_seconds(choice) is some(seconds) { "Best {seconds.with_commas()} s" }
+        <Stars count={records.best_stars(choice)}/>
+      </small>
+    </span>
   </button>
 }
 
 pub view StartBanner() {
+  live offered = records.first_unwon else Shift.lantern_feast
+
   <div class="banner">
-    <button class="primary" autofocus on.click={play.start(:first_light)}>
-      <Icon name={icons.play}/>"Start First Light"
+    <button class="primary" autofocus on.click={play.start(@offered)}>
+      <Icon name={icons.play}/>"Start {@offered.title}"
     </button>
   </div>
 }

@@ -1,6 +1,7 @@
 // The page's state: the shift that's being played, and the clock that drives it.
 import ./picture/layout { Point }
 import ./picture/pose { pose_of }
+import ./records
 import ./rules/game { Game }
 import ./rules/keeper
 import ./rules/map { Bridge, City, Pool }
@@ -48,10 +49,15 @@ fn tick() {
   if @phase == :choosing {
     keeper.play_tick(edit @current)
     if @current.is_over() { @current = Game(@current.shift) }
-  } else {
+  } else if @phase == :playing {
     @current.tick()
-    if @current.is_over() { @phase = :finished }
+    if @current.is_over() { finish() }
   }
+}
+
+fn finish() {
+  @phase = :finished
+  records.note(@current.shift, @current.outcome())
 }
 
 // It starts some way in, so that the streets are busy from the first frame.

@@ -12,6 +12,7 @@
 .shifts button:hover { border-color: var(--day); }
 .shifts b { font: 1.15rem var(--font-heading); }
 .shifts small { color: var(--quiet); }
+.best { position: absolute; top: 0.6rem; right: 0.7rem; display: flex; align-items: center; gap: 0.4rem; }
 
 .banner { position: absolute; top: 50%; left: 50%; translate: -50% -50%; display: flex; gap: 0.4rem; width: max-content; padding: 0.4rem; border-radius: 2rem; background: #10132bb0; }
 .banner button { min-height: 2.6rem; padding-inline: 1.1rem; border-radius: 2rem; font-size: 1rem; }
