@@ -44,4 +44,5 @@ h1 span { color: var(--night); font-style: italic; }
   h1 { text-align: center; font-size: 1.25rem; }
   .stage { border-radius: 0; }
   .desk { padding-inline: 0.75rem; }
+  .levers { order: -1; }
 }

@@ -1,11 +1,12 @@
 import ./board { Board }
+import ./keyboard
 import ./menu { Menu, PauseBanner, StartBanner }
 import ./panel { Panel }
 import ./play
 import ./verdict { Verdict }
 
 view Page() {
-  <main class="dark" id="top">
+  <main class="dark" id="top" on.keydown={keyboard.press(event)}>
     <h1>"The City " <span>"and Its Reflection"</span></h1>
     <Board>
       if play.phase == :choosing { <StartBanner/> }

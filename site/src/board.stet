@@ -1,6 +1,7 @@
 // The picture that's played on: the scenery, and over it all that moves or can be tapped.
+import ./keyboard
 import ./picture/drawbridge { Drawbridge }
-import ./picture/layout
+import ./picture/layout { Point }
 import ./picture/scenery { Scenery }
 import ./play
 import ./pools { PoolButton, Splashes }
@@ -27,6 +28,7 @@ pub view Board(children: view()) {
           for bridge in Bridge.all { <BridgeButton bridge={bridge} city={city}/> }
           <Traffic city={city} mode={:cart}/>
         </g>
+        if play.phase != :choosing { <KeyHints city={city}/> }
         for bridge in Bridge.all { <QueueBadge bridge={bridge} city={city}/> }
       }
     </svg>
@@ -49,5 +51,24 @@ view BridgeButton(bridge: Bridge, city: City) {
   >
     <rect class="target" x="-52" y="-36" width="104" height="72" rx="22"/>
     <Drawbridge linked={@linked} city={city}/>
+  </g>
+}
+
+view KeyHints(city: City) {
+  for bridge in Bridge.all {
+    position = layout.center(bridge.tile) + Point { x: -52.0, y: 33.0 }
+    <KeyHint letter={keyboard.bridge_key(bridge)} position={position.seen_in(city)}/>
+  }
+  for pool in Pool.all {
+    if play.current.town.first_in_pool(pool, city) is none { continue }
+    position = layout.center(pool.middle) + Point { x: 62.0, y: -28.0 }
+    <KeyHint letter={keyboard.pool_key(pool, city)} position={position.seen_in(city)}/>
+  }
+}
+
+view KeyHint(letter: Str, position: Point) {
+  <g class="key-hint" transform={position.translation()} aria-hidden="true">
+    <rect x="-10" y="-10" width="20" height="20" rx="5"/>
+    <text>{letter.upper_ascii()}</text>
   </g>
 }

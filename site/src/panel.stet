@@ -1,5 +1,6 @@
 // The keeper's desk, beside the board.
 import icons { Icon }
+import ./levers { Levers }
 import ./play
 import ./rules/shift { Shift }
 import ./tally { Tally }
@@ -22,6 +23,7 @@ pub view Panel() {
     <div><dt>"Home"</dt><dd>"{play.current.town.delivered} of {play.current.expected()}"</dd></div>
   </dl>
   <Tally played={play.current}/>
+  <Goals chosen={play.current.shift}/>
   <p class="caption" role="status">
     if play.followed is some(mover) {
       {words.errand(mover)}
@@ -29,10 +31,10 @@ pub view Panel() {
       {words.advice(play.current.town)}
     }
   </p>
-  <Goals chosen={play.current.shift}/>
+  <Levers/>
 }
 
-pub view Goals(chosen: Shift) {
+view Goals(chosen: Shift) {
   <ul class="goals">
     <li><Stars count={1}/>"Everyone home by the bell"</li>
     <li><Stars count={2}/>"…and neither city over {chosen.good} s"</li>

@@ -32,3 +32,9 @@
 /* A dropped boat starts as its own reflection, and turns over through the waterline. */
 .surfacing { transform-origin: 0 50%; animation: turn-over 0.45s ease-in-out; }
 @keyframes turn-over { from { scale: 1 -1; } }
+
+.key-hint { fill: #fff; font-size: 13px; pointer-events: none; }
+.key-hint rect { fill: #1d2148d0; stroke: #ffffff70; }
+@media (pointer: coarse), (max-width: 40rem) {
+  .key-hint, .levers .shortcut { display: none; }
+}

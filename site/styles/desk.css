@@ -28,3 +28,18 @@
 .stars span { display: flex; }
 .stars .won { color: var(--day); }
 .stars .won svg { fill: currentColor; }
+
+.levers { display: grid; grid-template-columns: repeat(3, minmax(0, 1fr)); gap: 0.35rem; }
+.levers button { border: 1px solid var(--rule); border-radius: 9px; background: var(--well); touch-action: manipulation; }
+.levers button:hover { border-color: var(--quiet); }
+.levers kbd { min-width: 0; padding: 0; border: 0; background: none; box-shadow: none; color: var(--quiet); }
+.levers .above { --tone: var(--day); }
+.levers .below { --tone: var(--night); }
+.lever { display: grid; grid-template-columns: 1fr auto; gap: 2px; padding: 0.3rem 0.45rem 0.45rem; text-align: start; }
+.lever b { font: 1.05rem var(--font-heading); }
+.levers .lever.asked { border: 1px dashed #ff9f1c; background: #ff9f1c26; }
+.held { grid-column: 1 / -1; padding-inline: 0.3rem; border-radius: 4px; background: var(--tone); color: var(--ink); font-size: 0.8rem; line-height: 1.35; }
+.held.nobody { background: var(--well); color: var(--quiet); }
+.drops { display: flex; gap: 0.2rem; }
+.drops button { display: flex; flex: 1; align-items: center; justify-content: center; gap: 0.25rem; min-height: 2.4rem; padding: 0; color: var(--tone); }
+.drops button[aria-disabled="true"] { opacity: 0.4; }

@@ -1,0 +1,56 @@
+// The keys, which are laid out like the upper city's bridges.
+import widgets/shortcuts { Command }
+import ./play
+import ./rules/map { Bridge, City, Pool }
+
+pub table bridge_key(bridge: Bridge) -> Str {
+  :mill  => "q"
+  :clock => "w"
+  :glass => "e"
+  :eel   => "a"
+  :crown => "s"
+  :salt  => "d"
+}
+
+pub table pool_key(pool: Pool, city: City) -> Str {
+  :west  | :above => "1"
+  :basin | :above => "2"
+  :east  | :above => "3"
+  :west  | :below => "z"
+  :basin | :below => "x"
+  :east  | :below => "c"
+}
+
+type Order = swing(Bridge) | drop_from(pool: Pool, city: City) | pause
+
+var listener = shortcuts.Listener()
+
+fn commands() -> List<Command<Order>> {
+  var all: List<Command<Order>> = [Command { id: Order.pause, label: "Pause", keys: "p" }]
+  for bridge in Bridge.all {
+    all.push(Command { id: Order.swing(bridge), label: bridge.title, keys: bridge_key(bridge) })
+  }
+
+  for pool in Pool.all {
+    for city in City.all {
+      all.push(Command {
+        id: Order.drop_from(pool, city),
+        label: pool.title,
+        keys: pool_key(pool, city),
+      })
+    }
+  }
+
+  all
+}
+
+pub fn press(event: KeyEvent) {
+  // A key that's held would otherwise keep changing its mind.
+  if event.repeat { return }
+  order = @listener.press(event, commands()) else return
+  match order {
+    :swing(bridge) => play.tap(bridge)
+    :drop_from(pool, city) => play.tap_pool(pool, city)
+    :pause => play.toggle_pause()
+  }
+}

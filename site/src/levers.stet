@@ -1,0 +1,52 @@
+// Buttons for all that can be tapped on the board, for thumbs, the Tab key and screen readers.
+import icons { Icon }
+import widgets/shortcuts { KeyCaps }
+import ./keyboard
+import ./play
+import ./rules/map { Bridge, City, Pool }
+import ./words
+
+pub view Levers() {
+  <div class="levers" role="group" aria-label="Levers">
+    for bridge in Bridge.all { <Lever bridge={bridge}/> }
+    for pool in Pool.all {
+      <div class="drops">
+        for city in City.all { <DropButton pool={pool} city={city}/> }
+      </div>
+    }
+  </div>
+}
+
+view Lever(bridge: Bridge) {
+  <button
+    class="plain lever"
+    class.asked={not play.current.town.pair(bridge).is_settled()}
+    aria-label="Swing {bridge.title} Bridge"
+    aria-description="{words.bridge_state(play.current.town, bridge, :above)} above"
+    disabled={play.phase != :playing}
+    on.click={play.tap(bridge)}
+  >
+    <b>{bridge.title}</b>
+    <KeyCaps keys={keyboard.bridge_key(bridge)}/>
+    for city in City.all { <Held bridge={bridge} city={city}/> }
+  </button>
+}
+
+// Whom a bridge is holding up in one city.
+view Held(bridge: Bridge, city: City) {
+  live count = play.current.town.queue_at(bridge, city)
+
+  <span class="held {city.name}" class.nobody={@count == 0}>"{@count} {city.name}"</span>
+}
+
+view DropButton(pool: Pool, city: City) {
+  <button
+    class="plain {city.name}"
+    aria-label="Drop a boat from the {pool.title} {city.name}"
+    aria-disabled={play.phase != :playing or play.current.town.first_in_pool(pool, city) is none}
+    on.click={play.tap_pool(pool, city)}
+  >
+    <Icon name={if city == :above { icons.waves_arrow_down } else { icons.waves_arrow_up }}/>
+    <KeyCaps keys={keyboard.pool_key(pool, city)}/>
+  </button>
+}

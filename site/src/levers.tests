@@ -1,0 +1,49 @@
+import test_tabs { css, wait }
+import ./helpers { start, states }
+
+with test_tabs
+
+test "each key and each lever swings its own pair" {
+  tab = start()
+  for index, name in ["Mill", "Clock", "Glass", "Eel", "Crown", "Salt"] {
+    tab.press("qweasd"[index..index + 1])
+    expect states(tab, name) == ["swinging", "swinging"]
+    expect tab.texts(css(".lever.asked b")) == [name]
+    tab.click("Swing {name} Bridge")
+    expect tab.count(css(".asked")) == 0
+  }
+}
+
+test "the browser's own shortcuts are left alone" {
+  tab = start()
+  tab.press("ctrl+d")
+  expect tab.count(css(".asked")) == 0
+}
+
+test "a boat is dropped by its pool's key or button" {
+  tab = start()
+  expect tab.is_disabled("Drop a boat from the West pool above")
+  wait(5s)
+  tab.press("1")
+  expect tab.count(css(".below .boat .tulips")) == 1
+  tab.press("z")
+  expect tab.count(css(".below .boat .tulips")) == 0
+  tab.click("Drop a boat from the West pool above")
+  expect tab.count(css(".below .boat .tulips")) == 1
+}
+
+test "the levers show each bridge's queues" {
+  tab = start()
+  wait(19s)
+  expect tab.texts(css(".held.above")) == [0, 0, 0, 2, 0, 0].map(count => "{count} above")
+  expect tab.texts(css(".held.below")) == [0, 1, 1, 0, 0, 0].map(count => "{count} below")
+}
+
+test "P pauses and resumes, and other keys do nothing in between" {
+  tab = start()
+  tab.press("p")
+  tab.press("q")
+  expect tab.is_visible("Resume")
+  tab.press("p")
+  expect not tab.is_visible("Resume") and tab.count(css(".asked")) == 0
+}
