@@ -1,6 +1,7 @@
 // The picture that's played on: the scenery, and over it all that moves or can be tapped.
 import ./keyboard
 import ./picture/drawbridge { Drawbridge }
+import ./picture/landmarks { Clockwork }
 import ./picture/layout { Point }
 import ./picture/scenery { Scenery }
 import ./play
@@ -21,6 +22,10 @@ pub view Board(children: view()) {
     >
       for city in City.all {
         <g class="city {city.name}" transform={layout.flip_for(city)}>
+          <Clockwork
+            ticks={F64(play.current.ticks) + play.between_ticks}
+            closing_tick={play.current.shift.closing_tick()}
+          />
           for pool in Pool.all { <PoolButton pool={pool} city={city}/> }
           <Splashes/>
           <FollowedRoute city={city}/>

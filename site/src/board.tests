@@ -31,3 +31,9 @@ test "a second tap takes the first one back" {
   wait(500ms)
   expect states(tab, "Salt") == ["open to carts", "open to boats"]
 }
+
+test "the tower's clock shows how much of the shift has gone" {
+  tab = start()
+  wait(9s)
+  expect tab.attribute(css(".above .hand"), "transform") == "translate(550.0 46.0) rotate(36)"
+}

@@ -61,6 +61,8 @@
 .archway { fill: var(--archway); }
 .copper { fill: var(--copper); }
 .dial { fill: #fff6dc; stroke: var(--roof); stroke-width: 2; }
+.hand { stroke: var(--roof); stroke-width: 2.5; stroke-linecap: round; }
+.sail { fill: var(--trim); stroke: var(--wood); stroke-width: 1.3; }
 .glass { fill: var(--glass); }
 .glazing { fill: none; }
 .glass, .glazing { stroke: var(--copper); stroke-width: 1.8; }

@@ -14,6 +14,28 @@ pub view Landmarks() {
   <g transform={doorstep(:guildhall).translation()}><Guildhall/></g>
 }
 
+// The parts that move. The clock's hand goes round once, and is back at the top for the closing
+// bell.
+pub view Clockwork(ticks: F64, closing_tick: Int) {
+  hub = doorstep(:windmill) + Point { y: -54.0 }
+  dial = doorstep(:clock_tower) + Point { y: -44.0 }
+
+  <g transform="{hub.translation()} rotate({(ticks * 1.5).round_to(1)})">
+    for quarter in 0..4 {
+      <path
+        class="sail"
+        transform="rotate({quarter * 90})"
+        d="M0 0 V-33 h9 V-8 H0 m0 -8 h9 m-9 -8 h9"
+      />
+    }
+  </g>
+  <path
+    class="hand"
+    transform="{dial.translation()} rotate({(360.0 * ticks / F64(closing_tick)).round()})"
+    d="M0 1 V-8.5"
+  />
+}
+
 view WaterGate() {
   <path class="stone" d="M-40 2 V-27 h8 v4 h64 v-4 h8 V2 Z"/>
   <path class="archway" d="M-28 2 a28 19 0 0 1 56 0 Z"/>
