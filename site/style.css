@@ -36,13 +36,21 @@ h1 { grid-area: title; margin: 0.25rem 0 0; font-size: 1.55rem; font-weight: 400
 h2 { font-family: var(--font-heading); font-weight: 400; }
 h1 span { color: var(--night); font-style: italic; }
 
-.stage { grid-area: board; align-self: start; border-radius: 14px; overflow: hidden; box-shadow: 0 0 0 1px var(--rule), 0 12px 40px #0008; }
+.stage { position: sticky; top: 0.75rem; grid-area: board; align-self: start; border-radius: 14px; overflow: hidden; box-shadow: 0 0 0 1px var(--rule), 0 12px 40px #0008; }
 .desk { grid-area: desk; }
 
-@media (max-aspect-ratio: 1) or (max-width: 40rem) {
+@media (orientation: portrait), (max-width: 40rem) {
   main { grid-template: "title" auto "board" auto "desk" 1fr / minmax(0, 1fr); gap: 0.6rem; padding: 0.4rem 0 1rem; }
   h1 { text-align: center; font-size: 1.25rem; }
-  .stage { border-radius: 0; }
+  .stage { position: relative; top: 0; border-radius: 0; }
   .desk { padding-inline: 0.75rem; }
   .levers { order: -1; }
+  .desk .chart { height: 3.5rem; }
+}
+
+/* A phone gives up the ends of the outer streets, to show the bridges larger. */
+@media (max-width: 40rem) {
+  .stage > svg { width: 118%; max-width: none; margin-left: -9%; }
+  .queue > * { scale: 1.35; }
+  .banner button { padding-inline: 0.8rem; font-size: 0.9rem; }
 }

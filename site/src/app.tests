@@ -1,4 +1,5 @@
-import test_tabs { css, open_tab }
+import test_tabs { css, open_tab, wait }
+import ./helpers { start, states }
 
 with test_tabs
 
@@ -7,4 +8,25 @@ test "the lower city is the upper one, flipped about the waterline" {
   expect tab.count(css(".above .house")) == tab.count(css(".below .house"))
   expect tab.count(css(".above .house")) > 0
   expect tab.attribute(css(".scenery .below"), "transform") == "matrix(1 0 0 -1 0 856)"
+}
+
+test "on a phone, the page fits and a bridge is large enough for a finger" {
+  set_time_limit(2m)
+  tab = start()
+  tab.resize(390, 800)
+  expect not tab.overflows_horizontally(css("html"))
+  expect tab.bounding_box("Salt Bridge below").width >= 40.0
+
+  tab.tap("Salt Bridge below")
+  wait(1s)
+  expect states(tab, "Salt") == ["open to boats", "open to carts"]
+}
+
+test "the page survives someone who presses things at random" {
+  set_time_limit(2m)
+  tab = start()
+  for _ in 0..4 {
+    wait(3s)
+    tab.run_random_steps(15)
+  }
 }

@@ -22,7 +22,7 @@ test "a pause stops the clock, and takes no taps" {
   tab.click("Pause")
   expect tab.count(css(".above .droppable")) == 1
   tab.click("Glass Bridge above")
-  tab.click(css(".above .droppable"))
+  tab.click(css(".above .boat"))
   wait(30s)
   expect tab.texts(css(".progress dd")) == ["1:25", "0 of 21"]
   expect tab.count(css(".above .droppable")) == 1

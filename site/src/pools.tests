@@ -15,7 +15,7 @@ test "a tap on a boat in still water, or on its pool, drops it with its cargo an
   tab = start_with_a_boat_held()
   expect tab.count(css(".above .boat .tulips")) == 1
 
-  tab.click(css(each(".above .droppable", "[aria-label='West pool above']")))
+  tab.click(css(each(".above .boat", "[aria-label='West pool above']")))
   expect tab.count(css(".above .boat")) == 0 and tab.count(css(".below .boat .tulips")) == 1
   expect tab.is_visible("A boat of tulips in Anelos, bound for the windmill.")
   expect tab.attribute(css(".below .route polyline"), "points")

@@ -1,4 +1,4 @@
-.stage { position: relative; user-select: none; touch-action: manipulation; -webkit-tap-highlight-color: transparent; }
+.stage { user-select: none; touch-action: manipulation; -webkit-tap-highlight-color: transparent; }
 .stage > svg { display: block; width: 100%; }
 .action { position: absolute; inset: 0; will-change: transform; }
 .playing :is(.bridge, .pool.ready), .vehicle { cursor: pointer; }
