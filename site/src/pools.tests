@@ -61,3 +61,14 @@ test "a followed cart's route changes when the bridges do" {
   wait(1s)
   expect (tab.attribute(css(".route polyline"), "points") else "").contains("550,180")
 }
+
+test "a finger on one of two boats in a pool drops only that one" {
+  set_time_limit(2m)
+  tab = start_with_a_boat_held()
+  tab.set_frame_rate(5)
+  wait(21s)
+  expect tab.count(css(".above .droppable")) == 2
+
+  tab.tap(css(".above .boat:has(.lemons)"))
+  expect tab.count(css(".above .boat .tulips")) == 1 and tab.count(css(".below .boat .lemons")) == 1
+}

@@ -9,10 +9,15 @@ import ./rules/traveler { Traveler }
 const long_queue = 4
 
 pub view Traffic(city: City, mode: Mode) {
-  // Those nearer the waterline are drawn later, so that they pass in front.
+  // Carts nearer the waterline are drawn later, so that they pass in front. Boats keep their order,
+  // since an element that's reordered during a click loses that click.
   live in_sight = play.current.town.travelers
     .filter(it => it.city == city and it.mode() == mode and it.has_set_out())
-    .sorted_by(it => pose_of(it, 0.0).position.y.to_int_clamped(0, 1000))
+    .sorted_by(it => if mode == :cart {
+      pose_of(it, 0.0).position.y.to_int_clamped(0, 1000)
+    } else {
+      0
+    })
 
   for mover in @in_sight key mover.id {
     <g class.surfacing={play.splashes.any(splash => splash.boat_id == mover.id)}>
@@ -21,7 +26,6 @@ pub view Traffic(city: City, mode: Mode) {
   }
 }
 
-// It answers as soon as it's pressed, since it may have moved on by the end of a click.
 view Vehicle(mover: Traveler) {
   live placed = pose_of(mover, play.between_ticks)
   live aside = pulled_over(mover, play.current.town.travelers)
@@ -32,7 +36,7 @@ view Vehicle(mover: Traveler) {
     class.waiting={mover.is_waiting()}
     transform={@placed.position.translation()}
     opacity={@placed.opacity.round_to(2)}
-    on.pointerdown={if event.button == 0 { play.tap_traveler(mover.id) }}
+    on.click={play.tap_traveler(mover.id)}
   >
     <g class="body" style.translate="{@aside.x}px {@aside.y}px">
       <circle class="reach" class.droppable={mover.can_drop()} r="25"/>
