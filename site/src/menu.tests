@@ -16,6 +16,13 @@ test "the cities are busy behind the menu, and a chosen shift starts afresh" {
   expect tab.count(css(".vehicle")) == 0
 }
 
+test "a bridge can be tried from the menu, as its words invite" {
+  tab = open_tab("/")
+  before = states(tab, "Mill")
+  tab.click("Mill Bridge above")
+  expect states(tab, "Mill") != before
+}
+
 test "a pause stops the clock, and takes no taps" {
   tab = start()
   wait(5.2s)

@@ -12,11 +12,12 @@ const tick_ms = 1000.0 / F64(ticks_per_second)
 // A hidden tab gets no frames, so a long gap counts as a short one.
 const longest_frame_ms = 250.0
 
-// While a shift is being chosen, the game plays itself.
+// While a shift is being chosen, the game plays itself, and a newcomer can join in to try things.
 pub type Phase = choosing | playing | paused | finished
 
 pub var phase = Phase.choosing
 pub var current = demonstration()
+live is_running = @phase == :choosing or @phase == :playing
 
 // How far the clock is from one tick to the next, from 0 to 1, so that movement is drawn smoothly.
 pub var between_ticks = 0.0
@@ -31,7 +32,7 @@ var followed_id: Int? = none
 pub live followed = @current.town.travelers.first_where(it => it.id == @followed_id)
 
 task keep_time {
-  run while @phase == :choosing or @phase == :playing
+  run while @is_running
 
   var last_frame = await Window.next_frame()
   loop {
@@ -84,13 +85,13 @@ pub fn toggle_pause() {
 }
 
 pub fn tap(bridge: Bridge) {
-  if @phase == :playing { @current.town.tap(bridge) }
+  if @is_running { @current.town.tap(bridge) }
 }
 
 // Follows a traveler, and drops it if it's a boat in still water.
 pub fn tap_traveler(id: Int) {
   @followed_id = id
-  if @phase == :playing and @current.town.drop_boat(id) and @followed is some(boat) {
+  if @is_running and @current.town.drop_boat(id) and @followed is some(boat) {
     @drops += 1
     show_splash(Splash {
       number: @drops,

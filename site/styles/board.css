@@ -1,11 +1,11 @@
 .stage { user-select: none; touch-action: manipulation; -webkit-tap-highlight-color: transparent; }
 .stage > svg { display: block; width: 100%; }
 .action { position: absolute; inset: 0; will-change: transform; }
-.playing :is(.bridge, .pool.ready), .vehicle { cursor: pointer; }
+:is(.playing, .choosing) :is(.bridge, .pool.ready), .vehicle { cursor: pointer; }
 
 .target { fill: transparent; stroke: transparent; stroke-width: 3; }
 @media (hover: hover) {
-  .playing .bridge:not(.asked):hover .target { fill: #ffffff30; stroke: #ffffffa0; }
+  :is(.playing, .choosing) .bridge:not(.asked):hover .target { fill: #ffffff30; stroke: #ffffffa0; }
 }
 .bridge.asked .target { fill: #ffb02e40; stroke: #ff9f1c; stroke-dasharray: 9 6; }
 
