@@ -1,5 +1,6 @@
 import ../rules/game { Game }
 import ../rules/keeper
+import ../rules/map { Bridge }
 
 test "nobody jumps between one tick and the next, even at a corner or on turning back" {
   var played = Game(:market_day), expected = Map<Int, Point>()
@@ -14,4 +15,30 @@ test "nobody jumps between one tick and the next, even at a corner or on turning
       expected[mover.id] = pose_of(mover, 1.0).position
     }
   }
+}
+
+test "whoever is drawn touching a bridge counts as using it" {
+  var played = Game(:market_day), touches = 0
+  while not played.is_over() {
+    keeper.play_tick(edit played)
+    for mover in played.town.travelers {
+      position = pose_of(mover, 0.5).position
+
+      // Half of the deck, and half of the traveler's length along its way.
+      reach = if mover.mode() == :cart {
+        Point { x: 30.0 + 22.0, y: 17.0 }
+      } else {
+        Point { x: 30.0, y: 17.0 + 21.0 }
+      }
+
+      for bridge in Bridge.all {
+        gap = position - center(bridge.tile)
+        if gap.x.abs() > reach.x or gap.y.abs() > reach.y { continue }
+        expect mover.is_using(bridge)
+        touches += 1
+      }
+    }
+  }
+
+  expect touches > 0
 }

@@ -134,6 +134,14 @@ fn Town.swing_bridges(edit self) {
 fn Town.move_traveler(edit self, index: Int) {
   claim @pairs == old @pairs and @travelers.size == (old @travelers).size
 
+  // A traveler only ever goes on to the next tile of its route, with the same errand.
+  claim every i, was in old @travelers {
+    @travelers[i].errand == was.errand
+      and @travelers[i].city == was.city
+      and (@travelers[i].route.rest() == was.route.rest()
+        or @travelers[i].route.rest() == was.route.rest()[1..])
+  }
+
   @travelers[index].roll()
   if @travelers[index].is_moving() or @travelers[index].has_arrived() { return }
   if queueing.may_step(@travelers[index], @travelers) {
@@ -161,6 +169,7 @@ fn inform(edit travelers: List<Traveler>, pairs: Pairs) {
   proved require every traveler in travelers { is_safe(pairs, traveler) }
   claim every traveler in travelers { is_safe(pairs, traveler) and is_informed(pairs, traveler) }
   claim travelers.size == (old travelers).size
+  claim every i, was in old travelers { travelers[i].errand == was.errand }
 
   for edit traveler in travelers {
     traveler.replan(shut_bridges(pairs, traveler.mode(), traveler.city))
