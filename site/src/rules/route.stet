@@ -175,8 +175,6 @@ pub proof fn is_the_shortest_available(route: Route, other: [Tile]) {
   prove is_walk(route.mode, route.tiles[0], route.goal, whole)
   prove is_no_worse(route.shut, route.tiles, whole)
   prove whole[1..] == passed + other[1..]
-  prove route.tiles[1..] == passed + route.rest()[1..]
   prove barriers(route.shut, other) == 0
   prove barriers(route.shut, route.rest()) == 0
-  prove every tile in route.rest()[1..] { not is_barred(route.shut, tile) }
 }
