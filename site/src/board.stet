@@ -52,7 +52,9 @@ view BridgeButton(bridge: Bridge, city: City) {
     role="button"
     aria-label="{bridge.title} Bridge {city.name}"
     aria-description={@state}
+    tabindex="-1"
     on.click={play.tap(bridge)}
+    on.keydown.enter={play.tap(bridge)}
   >
     <rect class="target" x="-52" y="-36" width="104" height="72" rx="22"/>
     <Drawbridge linked={@linked} city={city}/>

@@ -37,3 +37,9 @@ test "the tower's clock shows how much of the shift has gone" {
   wait(9s)
   expect tab.attribute(css(".above .hand"), "transform") == "translate(550.0 46.0) rotate(36)"
 }
+
+test "Enter swings a bridge that has the focus" {
+  tab = start()
+  tab.press_in("Salt Bridge above", "enter")
+  expect states(tab, "Salt") == ["swinging", "swinging"]
+}

@@ -36,6 +36,7 @@ view Vehicle(mover: Traveler) {
     class.waiting={mover.is_waiting()}
     transform={@placed.position.translation()}
     opacity={@placed.opacity.round_to(2)}
+    role="presentation"
     on.click={play.tap_traveler(mover.id)}
   >
     <g class="body" style.translate="{@aside.x}px {@aside.y}px">

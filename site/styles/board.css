@@ -3,6 +3,9 @@
 .action { position: absolute; inset: 0; will-change: transform; }
 :is(.playing, .choosing) :is(.bridge, .pool.ready), .vehicle { cursor: pointer; }
 
+/* The Tab key goes to the levers instead, so these only get the focus from a click. */
+.action :focus { outline: none; }
+
 .target { fill: transparent; stroke: transparent; stroke-width: 3; }
 @media (hover: hover) {
   :is(.playing, .choosing) .bridge:not(.asked):hover .target { fill: #ffffff30; stroke: #ffffffa0; }
