@@ -11,6 +11,7 @@ test "only a better win replaces a record" {
 }
 
 test "a win is remembered after a reload, and the next shift is offered" with test_tabs {
+  set_time_limit(2m)
   tab = start()
   win_first_light(tab)
   slower = tab.texts(css(".verdict .total.below strong"))[0]

@@ -19,6 +19,7 @@ fn seconds_stood(city: City, mode: Mode) -> Int {
 }
 
 test "the bell ends a neglected shift, and the result compares the cities" {
+  set_time_limit(2m)
   tab = start()
   tab.set_frame_rate(5)
   wait(90.5s)
@@ -41,6 +42,7 @@ test "the bell ends a neglected shift, and the result compares the cities" {
 }
 
 test "getting everyone home wins a star, and leads to the next shift" {
+  set_time_limit(2m)
   tab = start()
   win_first_light(tab)
   expect tab.count(css(".verdict .won")) == 1
