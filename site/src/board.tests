@@ -43,3 +43,17 @@ test "Enter swings a bridge that has the focus" {
   tab.press_in("Salt Bridge above", "enter")
   expect states(tab, "Salt") == ["swinging", "swinging"]
 }
+
+test "gates stop the carts at a raised bridge, and buoys stop the boats at a lowered one" {
+  tab = start()
+  expect tab.count(css("[aria-label='Salt Bridge below'] .gate.red")) == 2
+  expect tab.count(css("[aria-label='Salt Bridge below'] .buoys")) == 0
+  expect tab.count(css("[aria-label='Salt Bridge above'] .buoys.red")) == 1
+  expect tab.count(css("[aria-label='Salt Bridge above'] .gate")) == 0
+}
+
+test "each bridge shows its key, and so does a pool that has a boat in it" {
+  tab = start()
+  wait(5s)
+  expect tab.texts(css(".key-hint text")).join("") == "QWEASD1QWEASD"
+}

@@ -39,3 +39,10 @@ test "a bridge that's tapped with a barge under it stays up until the barge is t
   wait(1.5s)
   expect states(tab, "Eel") == ["open to carts", "open to boats"]
 }
+
+test "only a long queue's badge turns red" {
+  tab = start()
+  tab.set_frame_rate(5)
+  wait(40s)
+  expect tab.texts(css(".queue.long text")) == ["5"] and tab.count(css(".queue")) == 4
+}
