@@ -2,7 +2,7 @@
 import ./map { Bridge, City, Mode, Pool }
 import ./pair { Pair }
 import ./queueing
-import ./traveler { Errand, Traveler }
+import ./traveler { Errand, Traveler, is_in_place }
 
 // The pairs are in the order of Bridge.all.
 pub type Pairs = [Pair; 6]
@@ -82,17 +82,17 @@ pub fn Town.tap(edit self, tapped: Bridge) {
 pub fn Town.drop_boat(edit self, id: Int) -> Bool {
   claim result == any boat in old @travelers { boat.id == id and boat.can_drop() }
   claim @pairs == old @pairs and @travelers.size == (old @travelers).size
+  claim @delivered == old @delivered
 
   // Everyone keeps their cargo, their destination and their place on the map.
+  claim every i, was in old @travelers { is_in_place(was, @travelers[i]) }
+
+  // The boat changes cities, and nobody else changes at all.
+  claim result == any i, was in old @travelers { @travelers[i].city != was.city }
   claim every i, was in old @travelers {
-    @travelers[i].id == was.id
-      and @travelers[i].errand == was.errand
-      and @travelers[i].tile == was.tile
-      and @travelers[i].ahead() == was.ahead()
+    @travelers[i].city != was.city or identical(@travelers[i], was)
   }
 
-  // The boat changes cities, and nobody else does.
-  claim result == any i, was in old @travelers { @travelers[i].city != was.city }
   claim every i, was in old @travelers {
     @travelers[i].city == was.city or (was.id == id and was.mode() == :boat and was.can_drop())
   }

@@ -99,6 +99,15 @@ test "a boat in still water can't drop while its stern is under a bridge" {
   expect town.drop_boat(0)
 }
 
+test "a boat that's dropped under way is just as far across its tile" {
+  var town = Town([])
+  town.admit(errand(:west_sea, :east_sea), :above)
+  run(edit town, 7 * 12 + 5)
+  expect town.drop_boat(0)
+  expect town.travelers.map(it => (it.city, it.tile, it.ticks_left))
+    == [(:below, Pool.west.middle, 8)]
+}
+
 type Move =
   | admit(origin: Place, destination: Place, city: City)
   | tap(Bridge)

@@ -53,6 +53,16 @@ pub fn Traveler.can_drop(self) -> Bool {
   @mode() == :boat and Pool.all.any(pool => pool.covers(@tile)) and not @is_at_a_bridge()
 }
 
+// It's the same traveler with the same errand, just as far across the same tile.
+pub spec fn is_in_place(was: Traveler, now: Traveler) -> Bool {
+  now.id == was.id
+    and now.errand == was.errand
+    and now.behind == was.behind
+    and now.tile == was.tile
+    and now.ahead() == was.ahead()
+    and now.ticks_left == was.ticks_left
+}
+
 // Finds a new route if other bridges are shut than when it last looked.
 pub fn Traveler.replan(edit self, shut: [Bridge]) {
   claim @route.shut == shut and @ahead() == (old self).ahead()
