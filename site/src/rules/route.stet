@@ -56,6 +56,11 @@ pub fn Route.rest(self) -> [Tile] { @tiles[@steps_taken..] }
 
 pub fn Route.is_finished(self) -> Bool { @steps_taken == @tiles.size - 1 }
 
+// Whether its latest step was from this tile.
+pub spec fn Route.came_from(self, tile: Tile) -> Bool {
+  @steps_taken > 0 and @tiles[@steps_taken - 1] == tile
+}
+
 pub fn Route.advance(edit self) {
   require not @is_finished()
 

@@ -2,7 +2,7 @@
 import ./map { Bridge, City, Mode, Pool }
 import ./pair { Pair }
 import ./queueing
-import ./traveler { Errand, Traveler, is_in_place }
+import ./traveler { Errand, Traveler, goes_on, is_in_place }
 
 // The pairs are in the order of Bridge.all.
 pub type Pairs = [Pair; 6]
@@ -17,7 +17,12 @@ pub type Town {
   // Every route is for the bridges as they are now, in the traveler's own city.
   claim every traveler in @travelers { is_informed(@pairs, traveler) }
   // Nobody is lost.
-  claim @admitted == @delivered + @travelers.size
+  claim @admitted == @delivered + @travelers.size and @delivered >= 0
+  // Travelers are numbered as they set out, so no two have the same id.
+  claim every traveler in @travelers { 0 <= traveler.id < @admitted }
+  claim every later in 0..@travelers.size {
+    every earlier in 0..later { @travelers[earlier].id < @travelers[later].id }
+  }
 
 // A cart is only ever on a bridge that lies flat, and a boat under one that's fully raised.
 spec fn is_safe(pairs: Pairs, traveler: Traveler) -> Bool {
@@ -62,6 +67,13 @@ pub fn Town.first_in_pool(self, pool: Pool, city: City) -> Int? {
 }
 
 pub fn Town.admit(edit self, errand: Errand, city: City) {
+  claim @pairs == old @pairs and @admitted == old @admitted + 1
+  claim @travelers.size == (old @travelers).size + 1
+  claim every i, was in old @travelers { identical(@travelers[i], was) }
+  claim @travelers.last() is some(added)
+    and (added.id, added.errand, added.city) == (old @admitted, errand, city)
+    and added.is_at_its_origin()
+
   shut = shut_bridges(@pairs, errand.destination.mode, city)
   @travelers.push(Traveler(@admitted, errand, city, shut))
   @admitted += 1
@@ -73,6 +85,8 @@ pub fn Town.tap(edit self, tapped: Bridge) {
   claim every bridge: Bridge {
     (@pair(bridge).wanted != (old self).pair(bridge).wanted) == (bridge == tapped)
   }
+
+  claim nobody_moves(old @travelers, @travelers) and @delivered == old @delivered
 
   @pairs[Int(tapped)].tap()
   inform(edit @travelers, @pairs)
@@ -107,9 +121,31 @@ pub fn Town.tick(edit self) {
     if (old self).is_in_use(bridge) { is_unmoved(old self, self, bridge) }
   }
 
+  claim @admitted == old @admitted
+  claim every now in @travelers {
+    any was in old @travelers { goes_on(was, now) }
+  }
+
   @swing_bridges()
-  for index in 0..@travelers.size { @move_traveler(index) }
+  spec informed = @travelers
+  for index in 0..@travelers.size {
+    invariant @travelers.size == informed.size
+    invariant every i in 0..index { goes_on((old @travelers)[i], @travelers[i]) }
+    invariant every i in index..informed.size { identical(@travelers[i], informed[i]) }
+
+    @move_traveler(index)
+  }
+
   @deliver()
+}
+
+// Everyone is where they were, in the same city, though their routes may have changed.
+pub spec fn nobody_moves(before: [Traveler], after: [Traveler]) -> Bool {
+  after.size == before.size and every i, was in before {
+    is_in_place(was, after[i])
+      and after[i].city == was.city
+      and after[i].ticks_stood == was.ticks_stood
+  }
 }
 
 spec fn is_unmoved(before: Town, after: Town, bridge: Bridge) -> Bool {
@@ -123,6 +159,8 @@ fn Town.swing_bridges(edit self) {
     is_unmoved(old self, self, bridge)
       == ((old self).is_in_use(bridge) or (old self).pair(bridge).is_settled())
   }
+
+  claim nobody_moves(old @travelers, @travelers) and @delivered == old @delivered
 
   for bridge in Bridge.all {
     if not @travelers.any(traveler => traveler.is_using(bridge)) { @pairs[Int(bridge)].swing() }
@@ -141,6 +179,9 @@ fn Town.move_traveler(edit self, index: Int) {
       and (@travelers[i].route.rest() == was.route.rest()
         or @travelers[i].route.rest() == was.route.rest()[1..])
   }
+
+  claim goes_on((old @travelers)[index], @travelers[index]) and @delivered == old @delivered
+  claim every i, was in old @travelers { i == index or identical(@travelers[i], was) }
 
   @travelers[index].roll()
   if @travelers[index].is_moving() or @travelers[index].has_arrived() { return }
@@ -168,8 +209,7 @@ fn shut_bridges(pairs: Pairs, mode: Mode, city: City) -> List<Bridge> {
 fn inform(edit travelers: List<Traveler>, pairs: Pairs) {
   proved require every traveler in travelers { is_safe(pairs, traveler) }
   claim every traveler in travelers { is_safe(pairs, traveler) and is_informed(pairs, traveler) }
-  claim travelers.size == (old travelers).size
-  claim every i, was in old travelers { travelers[i].errand == was.errand }
+  claim nobody_moves(old travelers, travelers)
 
   for edit traveler in travelers {
     traveler.replan(shut_bridges(pairs, traveler.mode(), traveler.city))

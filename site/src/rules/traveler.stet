@@ -53,6 +53,10 @@ pub fn Traveler.can_drop(self) -> Bool {
   @mode() == :boat and Pool.all.any(pool => pool.covers(@tile)) and not @is_at_a_bridge()
 }
 
+pub spec fn Traveler.is_at_its_origin(self) -> Bool {
+  @tile == @errand.origin.tile and @ahead() == @tile and @ticks_left == 0
+}
+
 // It's the same traveler with the same errand, just as far across the same tile.
 pub spec fn is_in_place(was: Traveler, now: Traveler) -> Bool {
   now.id == was.id
@@ -61,6 +65,30 @@ pub spec fn is_in_place(was: Traveler, now: Traveler) -> Bool {
     and now.tile == was.tile
     and now.ahead() == was.ahead()
     and now.ticks_left == was.ticks_left
+}
+
+// All that a tick may do to a traveler. In the same city and with the same errand, it goes on
+// across its tile, and at the far edge it may take one step of its route.
+pub spec fn goes_on(was: Traveler, now: Traveler) -> Bool {
+  now.id == was.id
+    and now.errand == was.errand
+    and now.city == was.city
+    and (stays_on_its_tile(was, now) or takes_a_step(was, now))
+}
+
+spec fn stays_on_its_tile(was: Traveler, now: Traveler) -> Bool {
+  now.behind == was.behind
+    and now.tile == was.tile
+    and now.ahead() == was.ahead()
+    and now.ticks_left == max(was.ticks_left - 1, 0)
+}
+
+spec fn takes_a_step(was: Traveler, now: Traveler) -> Bool {
+  was.ticks_left <= 1
+    and now.behind == was.tile
+    and now.tile == was.ahead()
+    and now.route.came_from(now.tile)
+    and now.ticks_left == pace(was.mode())
 }
 
 // Finds a new route if other bridges are shut than when it last looked.
