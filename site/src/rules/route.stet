@@ -54,7 +54,17 @@ pub fn Route.here(self) -> Tile { @tiles[@steps_taken] }
 // The tiles from here to the goal, including both.
 pub fn Route.rest(self) -> [Tile] { @tiles[@steps_taken..] }
 
-pub fn Route.is_finished(self) -> Bool { @steps_taken == @tiles.size - 1 }
+pub fn Route.is_finished(self) -> Bool {
+  claim result == (@here() == @goal)
+
+  // A route that went on past its goal wouldn't be the best.
+  spec so_far = @tiles[..@steps_taken + 1]
+  prove if @here() == @goal { is_walk(@mode, @tiles[0], @goal, so_far) }
+  prove @tiles[1..] == so_far[1..] + @tiles[@steps_taken + 1..]
+  prove barriers(@shut, so_far) <= barriers(@shut, @tiles)
+
+  @steps_taken == @tiles.size - 1
+}
 
 // Whether its latest step was from this tile.
 pub spec fn Route.came_from(self, tile: Tile) -> Bool {

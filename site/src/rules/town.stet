@@ -49,6 +49,10 @@ pub fn Town.new(raised_above: [Bridge]) -> Town {
 
 pub fn Town.pair(self, bridge: Bridge) -> Pair { @pairs[Int(bridge)] }
 
+pub spec fn Town.is_on_the_way(self, id: Int) -> Bool {
+  any traveler in @travelers { traveler.id == id }
+}
+
 // Whether anyone is using the bridge, or its reflection.
 pub fn Town.is_in_use(self, bridge: Bridge) -> Bool {
   @travelers.any(traveler => traveler.is_using(bridge))
@@ -126,11 +130,18 @@ pub fn Town.tick(edit self) {
     any was in old @travelers { goes_on(was, now) }
   }
 
+  // Those who leave, and so are counted as home, are just those who reach their destination.
+  claim every was in old @travelers { @is_on_the_way(was.id) != was.is_a_tick_from_home() }
+
   @swing_bridges()
   spec informed = @travelers
   for index in 0..@travelers.size {
     invariant @travelers.size == informed.size
     invariant every i in 0..index { goes_on((old @travelers)[i], @travelers[i]) }
+    invariant every i in 0..index {
+      @travelers[i].is_home() == (old @travelers)[i].is_a_tick_from_home()
+    }
+
     invariant every i in index..informed.size { identical(@travelers[i], informed[i]) }
 
     @move_traveler(index)
@@ -193,7 +204,9 @@ fn Town.move_traveler(edit self, index: Int) {
 }
 
 fn Town.deliver(edit self) {
-  claim @pairs == old @pairs
+  claim @pairs == old @pairs and @admitted == old @admitted
+  claim every traveler in @travelers { (old @travelers).has(traveler) }
+  claim every was in old @travelers { @is_on_the_way(was.id) != was.is_home() }
 
   @delivered += @travelers.count(traveler => traveler.has_arrived())
   @travelers.retain(traveler => not traveler.has_arrived())

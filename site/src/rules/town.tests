@@ -108,6 +108,15 @@ test "a boat that's dropped under way is just as far across its tile" {
     == [(:below, Pool.west.middle, 8)]
 }
 
+test "however long they stand, nobody is counted as home or changes cities" {
+  var town = Town([:clock, :crown])
+  town.admit(errand(:west_sea, :windmill), :above)
+  town.admit(errand(:market, :guildhall), :above)
+  run(edit town, 5000)
+  expect town.delivered == 0 and town.travelers.map(it => it.city) == [:above, :above]
+  expect places_ahead(town) == [(7, 8), (12, 3)]
+}
+
 type Move =
   | admit(origin: Place, destination: Place, city: City)
   | tap(Bridge)

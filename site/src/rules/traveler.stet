@@ -39,7 +39,21 @@ pub fn Traveler.ahead(self) -> Tile { @route.here() }
 pub fn Traveler.is_moving(self) -> Bool { @ticks_left > 0 }
 pub fn Traveler.is_waiting(self) -> Bool { @ticks_stood > 0 }
 pub fn Traveler.has_set_out(self) -> Bool { @tile != @ahead() }
-pub fn Traveler.has_arrived(self) -> Bool { @route.is_finished() and not @is_moving() }
+
+pub fn Traveler.has_arrived(self) -> Bool {
+  claim result == @is_home()
+
+  @route.is_finished() and not @is_moving()
+}
+
+// It has crossed the last tile before its destination.
+pub spec fn Traveler.is_home(self) -> Bool {
+  @ahead() == @errand.destination.tile and @ticks_left == 0
+}
+
+pub spec fn Traveler.is_a_tick_from_home(self) -> Bool {
+  @ahead() == @errand.destination.tile and @ticks_left <= 1
+}
 
 // Whether any part of it is on the bridge or under it, from its nose to its tail.
 pub fn Traveler.is_using(self, bridge: Bridge) -> Bool {
