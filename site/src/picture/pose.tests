@@ -42,3 +42,16 @@ test "whoever is drawn touching a bridge counts as using it" {
 
   expect touches > 0
 }
+
+test "those who count as waiting are just those who are drawn still until the next tick" {
+  var played = Game(:spring_tide), waits = 0
+  while not played.is_over() {
+    keeper.play_tick(edit played)
+    for mover in played.town.travelers {
+      expect mover.is_waiting() == (pose_of(mover, 0.0).position == pose_of(mover, 1.0).position)
+      if mover.is_waiting() { waits += 1 }
+    }
+  }
+
+  expect waits > 0
+}

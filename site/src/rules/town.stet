@@ -2,7 +2,7 @@
 import ./map { Bridge, City, Mode, Pool }
 import ./pair { Pair }
 import ./queueing
-import ./traveler { Errand, Traveler, goes_on, is_in_place }
+import ./traveler { Errand, Traveler, goes_on, is_in_place, is_on_the_same_spot }
 
 // The pairs are in the order of Bridge.all.
 pub type Pairs = [Pair; 6]
@@ -133,6 +133,8 @@ pub fn Town.tick(edit self) {
   // Those who leave, and so are counted as home, are just those who reach their destination.
   claim every was in old @travelers { @is_on_the_way(was.id) != was.is_a_tick_from_home() }
 
+  claim every now in @travelers { now.is_waiting() == (now.ticks_left == 0) }
+
   @swing_bridges()
   spec informed = @travelers
   for index in 0..@travelers.size {
@@ -140,6 +142,10 @@ pub fn Town.tick(edit self) {
     invariant every i in 0..index { goes_on((old @travelers)[i], @travelers[i]) }
     invariant every i in 0..index {
       @travelers[i].is_home() == (old @travelers)[i].is_a_tick_from_home()
+    }
+
+    invariant every i in 0..index {
+      @travelers[i].ticks_left > 0 or @travelers[i].is_waiting() or @travelers[i].is_home()
     }
 
     invariant every i in index..informed.size { identical(@travelers[i], informed[i]) }
@@ -192,6 +198,9 @@ fn Town.move_traveler(edit self, index: Int) {
   }
 
   claim goes_on((old @travelers)[index], @travelers[index]) and @delivered == old @delivered
+  claim @travelers[index].ticks_left > 0
+    or @travelers[index].is_waiting()
+    or @travelers[index].is_home()
   claim every i, was in old @travelers { i == index or identical(@travelers[i], was) }
 
   @travelers[index].roll()
@@ -235,4 +244,21 @@ pub proof fn nobody_collides(town: Town, bridge: Bridge, boat: Traveler, other: 
   require town.travelers.has(boat) and boat.mode() == :boat and boat.is_using(bridge)
   require town.travelers.has(other) and other.is_using(bridge)
   claim (other.mode() == :boat) == (other.city == boat.city)
+}
+
+// A tick settles who moves from then until the next. Those that it leaves waiting, whom the ledgers
+// count, are just those that the next finds on the same spot. Nothing calls this, which is a plain
+// function only because a lemma can't run a tick.
+pub fn waiting_is_standing_still(take town: Town) -> ProofOnly<Bool> {
+  claim result
+
+  town.tick()
+  counted = copy town
+  town.tick()
+  proof_only(
+    every was in counted.travelers {
+      was.is_waiting()
+        == any now in town.travelers { now.id == was.id and is_on_the_same_spot(was, now) }
+    }
+  )
 }

@@ -27,6 +27,7 @@ pub type Traveler {
   pub readonly ticks_stood: Size = 0,
 }
   claim @route.mode == @errand.destination.mode and @route.goal == @errand.destination.tile
+  claim @ticks_left == 0 or @ticks_stood == 0
 
 pub fn Traveler.new(id: Int, errand: Errand, city: City, shut: [Bridge]) -> Traveler {
   start = errand.origin.tile
@@ -127,11 +128,21 @@ pub fn Traveler.step(edit self) {
   @ticks_stood = 0
 }
 
-pub fn Traveler.stand(edit self) { @ticks_stood += 1 }
+pub fn Traveler.stand(edit self) {
+  proved require not @is_moving()
+
+  @ticks_stood += 1
+}
 
 // `shut` is the bridges that are shut to it in the other city.
 pub fn Traveler.change_city(edit self, shut: [Bridge]) {
   @city = @city.twin()
   @ticks_stood = 0
   @replan(shut)
+}
+
+// The far edge of one tile is the near edge of the next, so starting across that isn't yet a move.
+pub spec fn is_on_the_same_spot(was: Traveler, now: Traveler) -> Bool {
+  is_in_place(was, now)
+    or (was.ticks_left == 0 and now.tile == was.ahead() and now.ticks_left == pace(now.mode()))
 }
