@@ -26,6 +26,8 @@ pub fn Pair.is_settled(self) -> Bool { @is_open_to(:boat, @wanted) }
 
 // A pair that has been asked to swing lets nobody new on, so that it's sure to empty.
 pub fn Pair.admits(self, mode: Mode, city: City) -> Bool {
+  claim result == (@lift(@wanted) == swing_ticks and (mode == :boat) == (city == @wanted))
+
   @is_settled() and @is_open_to(mode, city)
 }
 

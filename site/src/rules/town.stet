@@ -1,6 +1,6 @@
 // Both cities, with their bridges and everyone who's on the move.
 import ./map { Bridge, City, Mode, Pool }
-import ./pair { Pair }
+import ./pair { Pair, swing_ticks }
 import ./queueing
 import ./traveler { Errand, Traveler, goes_on, is_in_place, is_on_the_same_spot }
 
@@ -22,6 +22,16 @@ pub type Town {
   claim every traveler in @travelers { 0 <= traveler.id < @admitted }
   claim every later in 0..@travelers.size {
     every earlier in 0..later { @travelers[earlier].id < @travelers[later].id }
+  }
+  // These hold for any method that's added later, too. Neither bridge of a pair moves while in use,
+  // and only a tap asks one to swing.
+  claim every method {
+    every bridge: Bridge {
+      if (old self).is_in_use(bridge) { is_unmoved(old self, self, bridge) }
+    }
+  }
+  claim every method except [tap] {
+    every bridge: Bridge { @pair(bridge).wanted == (old self).pair(bridge).wanted }
   }
 
 // A cart is only ever on a bridge that lies flat, and a boat under one that's fully raised.
@@ -55,6 +65,8 @@ pub spec fn Town.is_on_the_way(self, id: Int) -> Bool {
 
 // Whether anyone is using the bridge, or its reflection.
 pub fn Town.is_in_use(self, bridge: Bridge) -> Bool {
+  claim result == any user in @travelers { user.is_using(bridge) }
+
   @travelers.any(traveler => traveler.is_using(bridge))
 }
 
@@ -121,10 +133,7 @@ pub fn Town.drop_boat(edit self, id: Int) -> Bool {
 }
 
 pub fn Town.tick(edit self) {
-  claim every bridge: Bridge {
-    if (old self).is_in_use(bridge) { is_unmoved(old self, self, bridge) }
-  }
-
+  claim empty_pairs_swing(old self, self)
   claim @admitted == old @admitted
   claim every now in @travelers {
     any was in old @travelers { goes_on(was, now) }
@@ -133,21 +142,14 @@ pub fn Town.tick(edit self) {
   // Those who leave, and so are counted as home, are just those who reach their destination.
   claim every was in old @travelers { @is_on_the_way(was.id) != was.is_a_tick_from_home() }
 
+  // Whoever isn't on the way across a tile is waiting, and nobody else is.
   claim every now in @travelers { now.is_waiting() == (now.ticks_left == 0) }
 
   @swing_bridges()
   spec informed = @travelers
   for index in 0..@travelers.size {
     invariant @travelers.size == informed.size
-    invariant every i in 0..index { goes_on((old @travelers)[i], @travelers[i]) }
-    invariant every i in 0..index {
-      @travelers[i].is_home() == (old @travelers)[i].is_a_tick_from_home()
-    }
-
-    invariant every i in 0..index {
-      @travelers[i].ticks_left > 0 or @travelers[i].is_waiting() or @travelers[i].is_home()
-    }
-
+    invariant every i in 0..index { has_had_its_turn((old @travelers)[i], @travelers[i]) }
     invariant every i in index..informed.size { identical(@travelers[i], informed[i]) }
 
     @move_traveler(index)
@@ -171,7 +173,18 @@ spec fn is_unmoved(before: Town, after: Town, bridge: Bridge) -> Bool {
   }
 }
 
+// A pair that anyone is using stays as it is, and every other goes on toward where it's wanted.
+pub spec fn empty_pairs_swing(before: Town, after: Town) -> Bool {
+  every bridge: Bridge {
+    (was, now) = (before.pair(bridge), after.pair(bridge))
+    rise = if any user in before.travelers { user.is_using(bridge) } { 0 } else { 1 }
+    now.wanted == was.wanted
+      and now.lift(was.wanted) == min(was.lift(was.wanted) + rise, swing_ticks)
+  }
+}
+
 fn Town.swing_bridges(edit self) {
+  claim empty_pairs_swing(old self, self)
   claim every bridge: Bridge {
     is_unmoved(old self, self, bridge)
       == ((old self).is_in_use(bridge) or (old self).pair(bridge).is_settled())
@@ -186,6 +199,12 @@ fn Town.swing_bridges(edit self) {
   inform(edit @travelers, @pairs)
 }
 
+spec fn has_had_its_turn(was: Traveler, now: Traveler) -> Bool {
+  goes_on(was, now)
+    and now.is_home() == was.is_a_tick_from_home()
+    and (now.ticks_left > 0 or now.is_waiting() or now.is_home())
+}
+
 fn Town.move_traveler(edit self, index: Int) {
   claim @pairs == old @pairs and @travelers.size == (old @travelers).size
 
@@ -197,10 +216,7 @@ fn Town.move_traveler(edit self, index: Int) {
         or @travelers[i].route.rest() == was.route.rest()[1..])
   }
 
-  claim goes_on((old @travelers)[index], @travelers[index]) and @delivered == old @delivered
-  claim @travelers[index].ticks_left > 0
-    or @travelers[index].is_waiting()
-    or @travelers[index].is_home()
+  claim has_had_its_turn((old @travelers)[index], @travelers[index]) and @admitted == old @admitted
   claim every i, was in old @travelers { i == index or identical(@travelers[i], was) }
 
   @travelers[index].roll()

@@ -1,5 +1,4 @@
 import ./map { Place }
-import ./pair { swing_ticks }
 
 fn errand(origin: Place, destination: Place) -> Errand {
   Errand { cargo: :lemons, origin, destination }
