@@ -85,13 +85,13 @@ pub fn toggle_pause() {
 }
 
 pub fn tap(bridge: Bridge) {
-  if @is_running { @current.town.tap(bridge) }
+  if @is_running { @current.tap(bridge) }
 }
 
 // Follows a traveler, and drops it if it's a boat in still water.
 pub fn tap_traveler(id: Int) {
   @followed_id = id
-  if @is_running and @current.town.drop_boat(id) and @followed is some(boat) {
+  if @is_running and @current.drop_boat(id) and @followed is some(boat) {
     @drops += 1
     show_splash(Splash {
       number: @drops,

@@ -1,17 +1,22 @@
 // One shift, from the first arrival to the result.
 import ./ledger { Ledger }
-import ./map { City }
+import ./map { Bridge, City }
 import ./shift { Arrival, Shift, raised_at_start, ticks_per_second, timetable }
-import ./town { Town }
+import ./town { Town, empty_pairs_swing, only_asks, only_drops }
+import ./traveler { goes_on }
 
 pub type Game {
   pub readonly shift: Shift,
-  pub town: Town,
+  pub readonly town: Town,
   pub readonly ticks: Int = 0,
   arrivals: List<Arrival>,
   above: Ledger = Ledger(:above),
   below: Ledger = Ledger(:below),
 }
+  // However often it's dropped, everyone has the cargo and the destination that it set out with.
+  claim @town.admitted <= @arrivals.size
+  claim every mover in @town.travelers { mover.errand == @arrivals[mover.id].errand }
+  claim every method { @shift == old @shift and @arrivals == old @arrivals }
 
 pub fn Game.new(shift: Shift) -> Game {
   Game { shift, town: Town(raised_at_start), arrivals: timetable(shift) }
@@ -31,16 +36,98 @@ pub fn Game.seconds_left(self) -> Int {
   (@shift.closing_tick() - @ticks).ceil_div(ticks_per_second)
 }
 
+pub fn Game.tap(edit self, bridge: Bridge) {
+  claim only_asks((old self).town, @town, bridge)
+
+  @town.tap(bridge)
+}
+
+// It returns false if that boat can't be dropped.
+pub fn Game.drop_boat(edit self, id: Int) -> Bool {
+  claim result == any boat in old @town.travelers { boat.id == id and boat.can_drop() }
+  claim only_drops((old self).town, @town, id)
+
+  @town.drop_boat(id)
+}
+
 pub fn Game.tick(edit self) {
+  spec before = old @town
+  claim if (old self).is_over() {
+    identical(self, old self)
+  } else {
+    @ticks == old @ticks + 1
+      and empty_pairs_swing(before, @town)
+      and everyone_goes_on(before, @town)
+  }
+
+  // Newcomers start from their origins, at the times and in the cities that the timetable gives.
+  claim (old self).is_over() or @is_nobody_due(old @ticks)
+  claim every id in before.admitted..@town.admitted {
+    @town.is_on_the_way(id) and @arrivals[id].tick <= old @ticks
+  }
+
+  claim every now in @town.travelers {
+    before.is_on_the_way(now.id)
+      or (now.id >= before.admitted
+        and now.city == @arrivals[now.id].city
+        and now.tile == now.errand.origin.tile)
+  }
+
   if @is_over() { return }
-  while @arrivals.get(@town.admitted) is some(arrival) and arrival.tick <= @ticks {
-    @town.admit(arrival.errand, arrival.city)
+  @admit_those_due()
+  prove every id in before.admitted..@town.admitted {
+    newcomer = @town.travelers[id - before.delivered]
+    newcomer.id == id and not newcomer.is_a_tick_from_home()
   }
 
   @town.tick()
   @above.record(@town.travelers, @ticks)
   @below.record(@town.travelers, @ticks)
   @ticks += 1
+}
+
+// Everyone who was on the way has either reached their destination, or gone on in the same city.
+spec fn everyone_goes_on(before: Town, after: Town) -> Bool {
+  every was in before.travelers {
+    if was.is_a_tick_from_home() {
+      not after.is_on_the_way(was.id)
+    } else {
+      any now in after.travelers { goes_on(was, now) }
+    }
+  }
+}
+
+spec fn Game.is_nobody_due(self, tick: Int) -> Bool {
+  if @arrivals.get(@town.admitted) is some(next) { next.tick > tick }
+}
+
+fn Game.admit_those_due(edit self) {
+  claim has_only_admitted(old self, self) and @is_nobody_due(@ticks)
+
+  while @arrivals.get(@town.admitted) is some(arrival) and arrival.tick <= @ticks {
+    invariant has_only_admitted(old self, self)
+
+    @town.admit(arrival.errand, arrival.city)
+  }
+}
+
+spec fn has_only_admitted(before: Game, after: Game) -> Bool {
+  (earlier, all) = (before.town.travelers, after.town.travelers)
+  (after.shift, after.ticks, after.arrivals, after.above, after.below)
+      == (before.shift, before.ticks, before.arrivals, before.above, before.below)
+    and after.town.delivered == before.town.delivered
+    and (every bridge: Bridge { after.town.pair(bridge) == before.town.pair(bridge) })
+    and earlier.size <= all.size
+    and every i, now in all {
+      if i < earlier.size {
+        identical(now, earlier[i])
+      } else {
+        now.id == before.town.delivered + i
+          and now.is_at_its_origin()
+          and now.city == after.arrivals[now.id].city
+          and after.arrivals[now.id].tick <= after.ticks
+      }
+    }
 }
 
 // How a shift went. `above` and `below` are the seconds that each city waited.

@@ -25,10 +25,18 @@ test "each city is charged for the time that its own travelers stand" {
 test "a dropped boat leaves its waiting with the city where it stood" {
   var game = game_of([journey(:below, :west_sea, :windmill)])
   run(edit game, 8 * 12 + 60)
-  expect game.town.drop_boat(0)
+  expect game.drop_boat(0)
 
   run(edit game, 1000)
   expect game.outcome() == Outcome { above: 0, below: 3, stranded: 0 }
+}
+
+test "each traveler sets out at its time, in its own city" {
+  var game = game_of([Arrival { ..journey(:below, :market, :guildhall), tick: 5 }])
+  run(edit game, 5)
+  expect game.town.travelers.is_empty()
+  run(edit game, 1)
+  expect game.town.travelers.map(it => (it.city, it.tile)) == [(:below, Place.market.tile)]
 }
 
 test "a shift ends as soon as everyone is home" {

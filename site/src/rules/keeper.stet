@@ -27,8 +27,8 @@ pub fn next_move(town: Town) -> Move? {
 pub fn play_tick(edit game: Game) {
   if game.ticks % ticks_between_moves == 0 and next_move(game.town) is some(move) {
     match move {
-      :tap(bridge) => game.town.tap(bridge)
-      :drop_boat(id) => _ = game.town.drop_boat(id)
+      :tap(bridge) => game.tap(bridge)
+      :drop_boat(id) => _ = game.drop_boat(id)
     }
   }
 

@@ -97,39 +97,47 @@ pub fn Town.admit(edit self, errand: Errand, city: City) {
 
 // Asks a pair to swing, which it will do once it's empty.
 pub fn Town.tap(edit self, tapped: Bridge) {
-  claim every bridge: Bridge { is_unmoved(old self, self, bridge) }
-  claim every bridge: Bridge {
-    (@pair(bridge).wanted != (old self).pair(bridge).wanted) == (bridge == tapped)
-  }
-
-  claim nobody_moves(old @travelers, @travelers) and @delivered == old @delivered
+  claim only_asks(old self, self, tapped)
 
   @pairs[Int(tapped)].tap()
   inform(edit @travelers, @pairs)
 }
 
+// A tap changes what's asked of that pair alone. It moves no bridge and no traveler.
+pub spec fn only_asks(before: Town, after: Town, tapped: Bridge) -> Bool {
+  nobody_moves(before.travelers, after.travelers)
+    and after.delivered == before.delivered
+    and every bridge: Bridge {
+      is_unmoved(before, after, bridge)
+        and (after.pair(bridge).wanted != before.pair(bridge).wanted) == (bridge == tapped)
+    }
+}
+
 // Drops a boat through still water into the other city. It returns false if that can't be done.
 pub fn Town.drop_boat(edit self, id: Int) -> Bool {
   claim result == any boat in old @travelers { boat.id == id and boat.can_drop() }
-  claim @pairs == old @pairs and @travelers.size == (old @travelers).size
-  claim @delivered == old @delivered
-
-  // Everyone keeps their cargo, their destination and their place on the map.
-  claim every i, was in old @travelers { is_in_place(was, @travelers[i]) }
-
-  // The boat changes cities, and nobody else changes at all.
   claim result == any i, was in old @travelers { @travelers[i].city != was.city }
-  claim every i, was in old @travelers {
-    @travelers[i].city != was.city or identical(@travelers[i], was)
-  }
-
-  claim every i, was in old @travelers {
-    @travelers[i].city == was.city or (was.id == id and was.mode() == :boat and was.can_drop())
-  }
+  claim only_drops(old self, self, id)
 
   index = @travelers.find_where(boat => boat.id == id and boat.can_drop()) else return false
   @travelers[index].change_city(shut_bridges(@pairs, :boat, @travelers[index].city.twin()))
   true
+}
+
+// Everyone keeps their cargo, their destination and their place on the map. That boat changes
+// cities if it can drop, and nobody else changes at all.
+pub spec fn only_drops(before: Town, after: Town, id: Int) -> Bool {
+  after.pairs == before.pairs
+    and after.delivered == before.delivered
+    and after.travelers.size == before.travelers.size
+    and every i, was in before.travelers {
+      now = after.travelers[i]
+      if was.id == id and was.can_drop() {
+        was.mode() == :boat and now.city != was.city and is_in_place(was, now)
+      } else {
+        identical(now, was)
+      }
+    }
 }
 
 pub fn Town.tick(edit self) {
@@ -159,7 +167,7 @@ pub fn Town.tick(edit self) {
 }
 
 // Everyone is where they were, in the same city, though their routes may have changed.
-pub spec fn nobody_moves(before: [Traveler], after: [Traveler]) -> Bool {
+spec fn nobody_moves(before: [Traveler], after: [Traveler]) -> Bool {
   after.size == before.size and every i, was in before {
     is_in_place(was, after[i])
       and after[i].city == was.city
