@@ -1,6 +1,6 @@
 // One shift, from the first arrival to the result.
 import ./ledger { Ledger }
-import ./map { Bridge, City }
+import ./map { Bridge, City, Mode }
 import ./shift { Arrival, Shift, raised_at_start, ticks_per_second, timetable }
 import ./town { Town, empty_pairs_swing, only_asks, only_drops }
 import ./traveler { goes_on }
@@ -16,19 +16,35 @@ pub type Game {
   // However often it's dropped, everyone has the cargo and the destination that it set out with.
   claim @town.admitted <= @arrivals.size
   claim every mover in @town.travelers { mover.errand == @arrivals[mover.id].errand }
+  claim @above.city == :above and @below.city == :below
+  claim every method except [tick] {
+    @ticks == old @ticks and @above == old @above and @below == old @below
+  }
   claim every method { @shift == old @shift and @arrivals == old @arrivals }
 
 pub fn Game.new(shift: Shift) -> Game {
+  claim result.shift == shift and result.ticks == 0 and result.town.admitted == 0
+  claim every city: City {
+    every mode: Mode { result.ledger(city).ticks(mode) == 0 }
+  }
+
   Game { shift, town: Town(raised_at_start), arrivals: timetable(shift) }
 }
 
 pub fn Game.ledger(self, city: City) -> read Ledger {
+  claim result.city == city
+
   if city == :above { @above } else { @below }
 }
 
 pub fn Game.expected(self) -> Int { @arrivals.size }
 
+// Those who are on their way, and those who have yet to set out.
+spec fn Game.not_home(self) -> Int { @town.travelers.size + @arrivals.size - @town.admitted }
+
 pub fn Game.is_over(self) -> Bool {
+  claim result == (@not_home() == 0 or @ticks >= @shift.closing_tick())
+
   @town.delivered == @expected() or @ticks >= @shift.closing_tick()
 }
 
@@ -71,6 +87,14 @@ pub fn Game.tick(edit self) {
       or (now.id >= before.admitted
         and now.city == @arrivals[now.id].city
         and now.tile == now.errand.origin.tile)
+  }
+
+  // Each city is charged a tick for each of its own travelers who's standing still.
+  claim (old self).is_over() or every city: City {
+    every mode: Mode {
+      @ledger(city).ticks(mode) - (old self).ledger(city).ticks(mode)
+        == @town.travelers.count(it => it.city == city and it.mode() == mode and it.ticks_left == 0)
+    }
   }
 
   if @is_over() { return }
@@ -133,7 +157,14 @@ spec fn has_only_admitted(before: Game, after: Game) -> Bool {
 // How a shift went. `above` and `below` are the seconds that each city waited.
 pub data Outcome { above: Int, below: Int, stranded: Int }
 
+spec fn Game.seconds_waited(self, city: City) -> Int {
+  @ledger(city).ticks(:cart) / ticks_per_second + @ledger(city).ticks(:boat) / ticks_per_second
+}
+
 pub fn Game.outcome(self) -> Outcome {
+  claim result.above == @seconds_waited(:above) and result.below == @seconds_waited(:below)
+  claim result.stranded == @not_home()
+
   Outcome {
     above: @above.total_seconds(),
     below: @below.total_seconds(),
@@ -145,6 +176,10 @@ pub fn Game.outcome(self) -> Outcome {
 pub fn Outcome.longer_wait(self) -> Int { max(@above, @below) }
 
 pub fn Outcome.stars(self, shift: Shift) -> Int {
+  claim 0 <= result <= 3 and (result == 0) == (@stranded > 0)
+  claim (result >= 2) == (result > 0 and @above <= shift.good and @below <= shift.good)
+  claim (result == 3) == (result > 0 and @above <= shift.perfect and @below <= shift.perfect)
+
   if @stranded > 0 { return 0 }
   if @longer_wait() <= shift.perfect { 3 } else if @longer_wait() <= shift.good { 2 } else { 1 }
 }

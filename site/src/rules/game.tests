@@ -22,6 +22,16 @@ test "each city is charged for the time that its own travelers stand" {
   expect game.ledger(:above).queues == [0, 0, 1, 1, 1, 1, 1, 1, 1, 1, 1]
 }
 
+test "the chart keeps each second's longest queue, even if it clears within that second" {
+  var game = game_of([journey(:below, :west_sea, :windmill)])
+  run(edit game, 8 * 12 + 10)
+  expect game.drop_boat(0)
+
+  run(edit game, 30)
+  expect game.ledger(:below).queues == [0, 0, 0, 0, 1, 1, 0]
+  expect game.ledger(:below).longest_queue() == 1 and game.ledger(:above).longest_queue() == 0
+}
+
 test "a dropped boat leaves its waiting with the city where it stood" {
   var game = game_of([journey(:below, :west_sea, :windmill)])
   run(edit game, 8 * 12 + 60)
