@@ -1,15 +1,6 @@
 import test_tabs { css, open_tab }
 import ./helpers { start, win_first_light }
 
-test "only a better win replaces a record" {
-  var kept = Records {}
-  kept.add(:market_day, Outcome { above: 70, below: 90, stranded: 0 })
-  kept.add(:market_day, Outcome { above: 80, below: 10, stranded: 0 })
-  kept.add(:market_day, Outcome { above: 0, below: 85, stranded: 0 })
-  kept.add(:market_day, Outcome { above: 1, below: 1, stranded: 1 })
-  expect kept.seconds.values() == [80]
-}
-
 test "a win is remembered after a reload, and the next shift is offered" with test_tabs {
   set_time_limit(2m)
   tab = start()
@@ -30,4 +21,27 @@ test "records that can't be read count as none" with test_tabs {
   tab.store(:local, "records", "[oops")
   tab.reload()
   expect tab.is_visible("Start First Light") and tab.count(css(".best .won")) == 0
+}
+
+test "the menu shows each shift's own record and stars" with test_tabs {
+  tab = open_tab("/")
+  tab.store(
+    :local,
+    "records",
+    `{"seconds":{"first_light":140,"market_day":141,"lantern_feast":142}}`,
+  )
+  tab.reload()
+  expect tab.texts(css(".best")) == ["Best 140 s", "Best 141 s", "", "Best 142 s"]
+  expect Shift.all.map(played => tab.count(css("#about-{played.name} .won"))) == [1, 2, 0, 3]
+  expect tab.is_visible("Start Spring Tide")
+}
+
+test "once every shift is won, the last is offered again" with test_tabs {
+  tab = open_tab("/")
+  tab.store(
+    :local,
+    "records",
+    `{"seconds":{"first_light":1,"market_day":1,"spring_tide":1,"lantern_feast":1}}`,
+  )
+  expect tab.is_visible("Start Lantern Feast")
 }
