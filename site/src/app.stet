@@ -3,7 +3,13 @@ import ./keyboard
 import ./menu { Menu, PauseBanner, StartBanner }
 import ./panel { Panel }
 import ./play
+import ./rules/game { Game }
+import ./rules/keeper
 import ./verdict { Verdict }
+
+// Whatever the page does, only the player and the automatic keeper tap a bridge or drop a boat.
+claim never uses Game.tap except [play.tap, keeper.play_tick]
+claim never uses Game.drop_boat except [play.tap_traveler, keeper.play_tick]
 
 view Page() {
   <main class="dark" id="top" on.keydown={keyboard.press(event)}>

@@ -51,9 +51,18 @@ fn tick() {
     keeper.play_tick(edit @current)
     if @current.is_over() { @current = Game(@current.shift) }
   } else if @phase == :playing {
-    @current.tick()
-    if @current.is_over() { finish() }
+    tick_shift()
   }
+}
+
+fn tick_shift() {
+  // In a shift, the clock makes no move for the player. The exception is for @current's first
+  // value.
+  claim never uses Game.tap except [demonstration]
+  claim never uses Game.drop_boat except [demonstration]
+
+  @current.tick()
+  if @current.is_over() { finish() }
 }
 
 fn finish() {
