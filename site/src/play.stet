@@ -49,7 +49,7 @@ task keep_time {
 fn tick() {
   if @phase == :choosing {
     keeper.play_tick(edit @current)
-    if @current.is_over() { @current = Game(@current.shift) }
+    if @current.is_over() { begin(Game(@current.shift), :choosing) }
   } else if @phase == :playing {
     tick_shift()
   }

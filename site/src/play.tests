@@ -55,3 +55,22 @@ test "each shift ends on the page as it does by the rules, and is saved as its o
 
   expect tab.count(css(".best .won")) == outcome.stars(chosen)
 }
+
+test "the game behind the menu starts again, with no record saved and nobody followed" {
+  set_time_limit(5m)
+  var model = demonstration(), ticks = 0
+  while not model.is_over() {
+    keeper.play_tick(edit model)
+    ticks += 1
+  }
+
+  tab = open_tab("/")
+  tab.set_frame_rate(4)
+  tab.click(css(".above .boat:has(.lemons)"))
+  expect tab.count(css(".route")) == 1
+
+  wait(50ms * ticks + 250ms)
+  always(() => tab.count(css(".route")) == 0, () => wait(13s))
+  expect tab.count(css(".vehicle")) > 5 and tab.is_visible("Choose a shift")
+  expect tab.stored(:local, "records") is none
+}
