@@ -1,5 +1,7 @@
-import test_tabs { BrowserTab, css, wait }
+import test_tabs { BrowserTab, css, open_tab, wait }
 import ./helpers { start }
+import ./rules/game { Game }
+import ./words
 
 with test_tabs
 
@@ -71,4 +73,41 @@ test "a finger on one of two boats in a pool drops only that one" {
 
   tab.tap(css(".above .boat:has(.lemons)"))
   expect tab.count(css(".above .boat .tulips")) == 1 and tab.count(css(".below .boat .lemons")) == 1
+}
+
+type Control = key | button | water
+
+fn drop_by(tab: BrowserTab, control: Control, pool: Pool, city: City) {
+  keys = if city == :above { ["1", "2", "3"] } else { ["z", "x", "c"] }
+  match control {
+    :key => tab.press(keys[Int(pool)])
+    :button => tab.click("Drop a boat from the {pool.title} {city.name}")
+    :water => tab.click("{pool.title} {city.name}")
+  }
+}
+
+test "each pool of each city drops its own boat, by its key, its button or its water" {
+  set_time_limit(2m)
+  control = each(Control.all)
+  tab = open_tab("/")
+  tab.set_frame_rate(4)
+  tab.click("Spring Tide")
+
+  // The rules run beside the page, to say when a pool has a boat.
+  var model = Game(:spring_tide)
+  var untried = Pool.all.flat_map(pool => City.all.map(city => (pool, city)))
+  while not untried.is_empty() {
+    expect not model.is_over()
+    wait(250ms)
+    for _ in 0..5 { model.tick() }
+
+    for (pool, city) in copy untried {
+      id = model.town.first_in_pool(pool, city) else continue
+      expect model.drop_boat(id)
+      drop_by(tab, control, pool, city)
+      boat = model.town.travelers.first_where(it => it.id == id) else panic("it's on the way")
+      expect boat.city != city and tab.texts(css(".caption")) == [words.errand(boat)]
+      untried.retain(it => it != (pool, city))
+    }
+  }
 }

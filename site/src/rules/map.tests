@@ -24,3 +24,16 @@ test "a pool reaches one tile from its middle" {
   expect Pool.west.covers(tile_at(6, 9)) and Pool.west.covers(tile_at(7, 8))
   expect not Pool.west.covers(tile_at(5, 9)) and not Pool.west.covers(Bridge.eel.tile)
 }
+
+fn still_water(pool: Pool) -> List<(Int, Int)> {
+  tiles = List.filled_by(tile_count, tile => Tile(tile))
+  tiles
+    .filter(it => pool.covers(it) and is_passable(:boat, it))
+    .map(it => (column_of(it), row_of(it)))
+}
+
+test "still water lies at the mouths of the outer canals, and between the middle one's bridges" {
+  expect still_water(:west) == [(7, 8), (6, 9), (7, 9), (8, 9)]
+  expect still_water(:basin) == [(13, 4), (13, 5), (13, 6)]
+  expect still_water(:east) == [(19, 8), (18, 9), (19, 9), (20, 9)]
+}

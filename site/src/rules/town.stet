@@ -77,9 +77,22 @@ pub fn Town.queue_at(self, bridge: Bridge, city: City) -> Int {
 
 // The boat that a tap on a pool drops, which is the one there that has stood longest.
 pub fn Town.first_in_pool(self, pool: Pool, city: City) -> Int? {
+  claim (result is none) == every boat in @travelers { not floats_in(boat, pool, city) }
+  claim if result is some(id) {
+    any first in @travelers {
+      first.id == id and floats_in(first, pool, city) and every boat in @travelers {
+        if floats_in(boat, pool, city) { boat.ticks_stood <= first.ticks_stood }
+      }
+    }
+  }
+
   boats =
     @travelers.filter(boat => boat.city == city and boat.can_drop() and pool.covers(boat.tile))
   boats.min_by(boat => (-boat.ticks_stood, boat.id))?.id
+}
+
+spec fn floats_in(boat: Traveler, pool: Pool, city: City) -> Bool {
+  boat.city == city and pool.covers(boat.tile) and boat.can_drop()
 }
 
 pub fn Town.admit(edit self, errand: Errand, city: City) {

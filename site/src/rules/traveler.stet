@@ -65,6 +65,10 @@ pub fn Traveler.is_at_a_bridge(self) -> Bool { Bridge.all.any(bridge => @is_usin
 
 // A boat that's still partly under a bridge would come up inside the lowered one in the other city.
 pub fn Traveler.can_drop(self) -> Bool {
+  spec is_in_still_water = any pool: Pool { pool.covers(@tile) }
+  spec is_clear = every bridge: Bridge { not @is_using(bridge) }
+  claim result == (@errand.origin.mode == :boat and is_in_still_water and is_clear)
+
   @mode() == :boat and Pool.all.any(pool => pool.covers(@tile)) and not @is_at_a_bridge()
 }
 
