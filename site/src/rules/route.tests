@@ -37,3 +37,16 @@ test "every place is joined to the others of its kind" {
     expect between(from, to, []).tiles.last() == to.tile
   }
 }
+
+// A route is planned again from wherever its traveler is, and the proofs say nothing of a search
+// that panics or never ends. There are few enough searches to try them all.
+test "a search from any tile ends and reaches every place, whichever bridges are shut" {
+  set_time_limit(2m)
+  mode = each(Mode.all)
+  shut = Bridge.all.filter(_ => each(false, true))
+  for from in 0..map.tile_count {
+    if not map.is_passable(mode, from) { continue }
+    ways = search(mode, from, shut)
+    expect Place.all.all(place => (ways[place.tile] is not none) == (place.mode == mode))
+  }
+}

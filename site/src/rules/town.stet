@@ -51,6 +51,10 @@ spec fn is_informed(pairs: Pairs, traveler: Traveler) -> Bool {
 
 // The bridges that aren't raised above start raised below.
 pub fn Town.new(raised_above: [Bridge]) -> Town {
+  claim every bridge: Bridge {
+    result.pair(bridge).admits(:boat, if raised_above.has(bridge) { :above } else { :below })
+  }
+
   var pairs = [Pair(:below); 6]
   for bridge in raised_above { pairs[Int(bridge)] = Pair(:above) }
 

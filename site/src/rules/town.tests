@@ -44,6 +44,25 @@ test "carts queue one behind another" {
   expect places_ahead(town) == [(6, 3), (5, 3), (4, 3)]
 }
 
+test "carts that set out together on an open street go one behind another" {
+  var town = Town([])
+  for _ in 0..3 { town.admit(errand(:orchards, :abbey), :above) }
+
+  run(edit town, 10 * 8)
+  expect places_ahead(town) == [(10, 3), (9, 3), (8, 3)]
+}
+
+test "nobody waits for oncoming traffic, or for the other city's" {
+  var town = Town([])
+  for city in City.all {
+    town.admit(errand(:west_sea, :east_sea), city)
+    town.admit(errand(:east_sea, :west_sea), city)
+  }
+
+  run(edit town, 26 * 12 + 1)
+  expect town.delivered == 4
+}
+
 test "a boat with no room beyond a bridge waits before it, and not under it" {
   var town = Town([:mill])
   for _ in 0..3 { town.admit(errand(:windmill, :west_sea), :above) }
