@@ -47,3 +47,11 @@ test "P pauses and resumes, and other keys do nothing in between" {
   tab.press("p")
   expect not tab.is_visible("Resume") and tab.count(css(".asked")) == 0
 }
+
+test "a key that's held down counts once" {
+  tab = start()
+  tab.key_down("d")
+  tab.key_repeat("d")
+  tab.key_up("d")
+  expect states(tab, "Salt") == ["swinging", "swinging"]
+}

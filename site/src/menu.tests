@@ -61,6 +61,14 @@ test "starting over puts the bridges back, and forgets who was followed" {
   expect tab.count(css(".above .boat")) == 1 and tab.count(css(".route")) == 0
 }
 
+test "starting over keeps to the same shift" {
+  tab = open_tab("/")
+  tab.click("Spring Tide")
+  tab.click("Pause")
+  tab.click("Start over")
+  expect tab.texts(css("h2")) == ["Spring Tide"]
+}
+
 test "a shift can be left for the menu" {
   tab = start()
   tab.click("Pause")

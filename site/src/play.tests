@@ -46,6 +46,9 @@ test "each shift ends on the page as it does by the rules, and is saved as its o
   expect tab.texts(css(".verdict .total strong")) == ["{outcome.above} s", "{outcome.below} s"]
   expect tab.count(css(".verdict .won")) == outcome.stars(chosen)
 
+  tab.click("Try again")
+  expect tab.texts(css("h2")) == [chosen.title]
+
   tab.reload()
   expect tab.texts(css(".best")) == Shift.all.map(it => if it == chosen {
     "Best {max(outcome.above, outcome.below)} s"

@@ -45,3 +45,14 @@ test "once every shift is won, the last is offered again" with test_tabs {
   )
   expect tab.is_visible("Start Lantern Feast")
 }
+
+test "a win in one tab keeps what another has saved meanwhile" with test_tabs {
+  set_time_limit(2m)
+  tab = start()
+  tab.store(:local, "records", `{"seconds":{"first_light":20,"market_day":70}}`)
+  win_first_light(tab)
+  expect tab.count(css(".verdict .won")) == 1
+
+  tab.reload()
+  expect tab.texts(css(".best")) == ["Best 20 s", "Best 70 s", "", ""]
+}
