@@ -81,6 +81,10 @@ pub fn are_adjacent(a: Tile, b: Tile) -> Bool {
 }
 
 pub fn can_step(mode: Mode, from: Tile, to: Tile) -> Bool {
+  spec distance = (column_of(from) - column_of(to)).abs() + (row_of(from) - row_of(to)).abs()
+  spec suits_mode = if mode == :cart { plan[to] == '=' } else { plan[to] == '~' }
+  claim result == (distance == 1 and (suits_mode or plan[to] == '#'))
+
   are_adjacent(from, to) and is_passable(mode, to)
 }
 
