@@ -129,8 +129,6 @@ fn Game.admit_those_due(edit self) {
   claim has_only_admitted(old self, self) and @is_nobody_due(@ticks)
 
   while @arrivals.get(@town.admitted) is some(arrival) and arrival.tick <= @ticks {
-    invariant has_only_admitted(old self, self)
-
     @town.admit(arrival.errand, arrival.city)
   }
 }

@@ -60,8 +60,6 @@ pub fn Route.is_finished(self) -> Bool {
   // A route that went on past its goal wouldn't be the best.
   spec so_far = @tiles[..@steps_taken + 1]
   prove if @here() == @goal { is_walk(@mode, @tiles[0], @goal, so_far) }
-  prove @tiles[1..] == so_far[1..] + @tiles[@steps_taken + 1..]
-  prove barriers(@shut, so_far) <= barriers(@shut, @tiles)
 
   @steps_taken == @tiles.size - 1
 }

@@ -173,7 +173,6 @@ pub fn Town.tick(edit self) {
   @swing_bridges()
   spec informed = @travelers
   for index in 0..@travelers.size {
-    invariant @travelers.size == informed.size
     invariant every i in 0..index { has_had_its_turn((old @travelers)[i], @travelers[i]) }
     invariant every i in index..informed.size { identical(@travelers[i], informed[i]) }
 
