@@ -18,7 +18,7 @@ There are four shifts, and each has the same traffic every time. A shift ends wh
 
 Where the brief was silent:
 
-- A city's waiting is all the time that its carts and boats stand still, including any that are queued out of sight. A detour isn't waiting. A dropped boat leaves its waiting with the city where it stood.
+- A city's waiting is all the time that its carts and boats stand still, including any that are queued out of sight. A detour isn't waiting. The carts' time and the boats' are each rounded down to a second. A dropped boat leaves its waiting with the city where it stood.
 - A bridge that has been asked to swing isn't available to anyone who isn't already on it.
 - A cart with no open route takes the one with the fewest shut bridges, and queues at the first.
 - A boat can't be dropped while any of it is under a bridge.
@@ -26,27 +26,32 @@ Where the brief was silent:
 
 ## The rules that it keeps
 
-These are proved. A proof says nothing about a call that panics or never ends.
+These are proved, in site/src/rules. The page can change a game only by `Game.tick`, `Game.tap` and `Game.drop_boat`, and the rules about play are proved of all three. A proof says nothing about a call that panics or never ends.
 
-| Rule | Claims, in site/src/rules |
-|-|-|
-| Of each pair of bridges, at most one is open to boats. It lets boats in just when its reflection lets carts on. | pair.stet |
-| Neither bridge of a pair moves while either is in use. A pair that has been asked to swing does move whenever it's empty. | town.stet |
-| A cart is only ever on a bridge that lies flat, and a boat under one that's fully raised. So the two never meet. | town.stet |
-| Every route is planned for the bridges as they are now, in the traveler's own city. If any way to the destination is open, the route is open too, and no open way is shorter. A traveler only moves along its route. | route.stet, town.stet |
-| A boat that changes cities keeps its cargo, its destination and its place on the map. | town.stet |
-| Everyone who has set out is either on the way or counted as home. | town.stet |
-| Each time that a city's waiting is recorded, it grows by the number of its own travelers who are standing. | ledger.stet |
-| More waiting never earns more stars. | game.stet |
+| Rule | Claims | Where the proof stops |
+|-|-|-|
+| Of each pair of bridges, at most one is open to boats. It lets boats in just when its reflection lets carts on. | pair.stet | |
+| Neither bridge of a pair moves while either is in use. Only a tap asks a pair to swing, and it then moves at each tick that finds it empty. | town.stet, game.stet | That "in use" covers whoever is drawn touching a bridge is only tested. |
+| A cart is only ever on a bridge that lies flat, and a boat under one that's fully raised. So the two never meet. | town.stet | The same. |
+| Every route is planned for the bridges as they are now, in the traveler's own city. If any way to the destination is open, the route is open too, and no open way is shorter. | route.stet, map.stet, town.stet | That the search ends and finds a route is only tested, from every street or water tile and with every set of shut bridges. |
+| A tick keeps each traveler in its city. It goes on across its tile, and at the far edge it may take one step of its route. A tap on a bridge moves nobody. | town.stet, game.stet | Who has to stand at an edge is only tested, apart from at a shut bridge. So no proof says that anyone gets home. |
+| A boat can be dropped just when it's in still water and clear of the bridges. It keeps its cargo, its destination, its tile and how far across that it is. Nobody else changes. | traveler.stet, town.stet, game.stet | Which tiles are still water is only tested. |
+| A pool picks one of its own boats that has stood longest, if it has any that can drop. | town.stet | That each control asks the right pool is only tested. |
+| Travelers set out in the timetable's order, from their origins, as soon as they're due and no sooner. | game.stet | What's in a timetable, and that it's in order of time, are only tested. |
+| Everyone who has set out is either on the way or counted as home. A traveler is counted just when it reaches the edge of its destination's tile. | town.stet, game.stet | |
+| Each tick charges a city once for each of its own travelers who's waiting. Those are just the ones who don't move between that tick and the next. | town.stet, ledger.stet, game.stet | That they're the ones who are drawn still is only tested, as are the chart, the badges and "Most at once". |
+| A shift ends just when everyone is home, or at the bell. Its result has each city's own waiting, and the number who aren't home. The stars follow the shift's targets, and more waiting never earns more. | game.stet | The words that compare the cities are only tested. |
+| A result changes only its own shift's record, and only if it's a better win. A shift's stars are the most that have been won in it. | best.stet | That the page passes the right shift, and saves and shows its record, is only tested, by winning each shift. |
 
-These are only tested:
+The compiler also checks that every tap and drop goes through `play.tap`, `play.tap_traveler` or the automatic keeper (app.stet), and that `tick_shift` makes none (play.stet). That only the player's controls call the first two, and that the keeper plays only behind the menu, is only tested.
 
-- The search for a route ends, and finds one between any two places for the same kind of traffic.
-- "In use" covers whoever is drawn touching a bridge, and still water covers the tiles that it should.
-- Nobody stops on a bridge, and any jam can be cleared.
-- Waiting is recorded once a tick, and becomes the right seconds, stars and best results.
+These are only tested, too:
+
+- Nobody stops on a bridge, and any jam can be cleared. Travelers go one behind another, and don't wait for oncoming traffic or for the other city's.
 - Three stars can be won in every shift, at a move every second and a half. That's by the automatic keeper that plays behind the menu. No person has tried the targets.
-- What the page draws and says, and what its taps and keys do.
+- What the page draws and says, and what its taps and keys do. Each shift is played through by its keys, and has to end as the rules alone say.
+
+Two things are checked as the game runs, and would panic: that an errand joins two different places for the same kind of traffic, and that a route was found.
 
 ## The code
 

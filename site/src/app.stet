@@ -7,7 +7,7 @@ import ./rules/game { Game }
 import ./rules/keeper
 import ./verdict { Verdict }
 
-// Whatever the page does, only the player and the automatic keeper tap a bridge or drop a boat.
+// Every tap and drop goes through the player's two functions, or else is the automatic keeper's.
 claim never uses Game.tap except [play.tap, keeper.play_tick]
 claim never uses Game.drop_boat except [play.tap_traveler, keeper.play_tick]
 
