@@ -22,6 +22,20 @@ test "each city is charged for the time that its own travelers stand" {
   expect game.ledger(:above).queues == [0, 0, 1, 1, 1, 1, 1, 1, 1, 1, 1]
 }
 
+test "a city's waiting isn't rounded away by being split between its carts and its boats" {
+  var game = game_of([
+    journey(:above, :orchards, :market),
+    Arrival { ..journey(:below, :windmill, :west_sea), tick: 23 },
+    Arrival { ..journey(:above, :glasshouse, :east_sea), tick: 24 },
+  ])
+  run(edit game, 67)
+
+  // That's 1.9 seconds above, and 1 below.
+  expect game.ledger(:above).ticks(:cart) == 19 and game.ledger(:above).ticks(:boat) == 19
+  expect game.ledger(:below).ticks(:cart) == 0 and game.ledger(:below).ticks(:boat) == 20
+  expect game.outcome() == Outcome { above: 1, below: 1, stranded: 3 }
+}
+
 test "the chart keeps each second's longest queue, even if it clears within that second" {
   var game = game_of([journey(:below, :west_sea, :windmill)])
   run(edit game, 8 * 12 + 10)
