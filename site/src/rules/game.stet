@@ -155,13 +155,18 @@ spec fn has_only_admitted(before: Game, after: Game) -> Bool {
 // How a shift went. `above` and `below` are the seconds that each city waited.
 pub data Outcome { above: Int, below: Int, stranded: Int }
 
-spec fn Game.seconds_waited(self, city: City) -> Int {
-  @ledger(city).ticks(:cart) / ticks_per_second + @ledger(city).ticks(:boat) / ticks_per_second
+spec fn Game.ticks_waited(self, city: City) -> Int {
+  @ledger(city).ticks(:cart) + @ledger(city).ticks(:boat)
 }
 
 pub fn Game.outcome(self) -> Outcome {
-  claim result.above == @seconds_waited(:above) and result.below == @seconds_waited(:below)
+  claim result.above == @ticks_waited(:above) / ticks_per_second
+  claim result.below == @ticks_waited(:below) / ticks_per_second
   claim result.stranded == @not_home()
+
+  // A city is said to have waited longer only if it really did.
+  claim if result.above > result.below { @ticks_waited(:above) > @ticks_waited(:below) }
+  claim if result.below > result.above { @ticks_waited(:below) > @ticks_waited(:above) }
 
   Outcome {
     above: @above.total_seconds(),

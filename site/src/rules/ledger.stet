@@ -6,8 +6,8 @@ import ./traveler { Traveler }
 // One city's waiting, in ticks, added up over everyone who stood still there.
 pub type Ledger {
   pub readonly city: City,
-  cart_ticks: Int = 0,
-  boat_ticks: Int = 0,
+  cart_ticks: Size = 0,
+  boat_ticks: Size = 0,
 
   // The most travelers that were standing at once, in each second so far.
   pub readonly queues: List<Int> = [],
