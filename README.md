@@ -18,7 +18,7 @@ There are four shifts, and each has the same traffic every time. A shift ends wh
 
 Where the brief was silent:
 
-- A city's waiting is all the time that its carts and boats stand still, including any that are queued out of sight. A detour isn't waiting. The carts' time and the boats' are each rounded down to a second. A dropped boat leaves its waiting with the city where it stood.
+- A city's waiting is all the time that its carts and boats stand still, including any that are queued out of sight. A detour isn't waiting. The total is rounded down to a second, and the comparison and the stars go by that. A dropped boat leaves its waiting with the city where it stood.
 - A bridge that has been asked to swing isn't available to anyone who isn't already on it.
 - A cart with no open route takes the one with the fewest shut bridges, and queues at the first.
 - A boat can't be dropped while any of it is under a bridge.

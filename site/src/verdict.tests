@@ -6,12 +6,12 @@ import ./rules/map { Mode }
 with test_tabs
 
 // Times a neglected shift by watching who doesn't move, without the ledgers.
-fn seconds_stood(city: City, mode: Mode) -> Int {
+fn seconds_stood(city: City, modes: [Mode]) -> Int {
   var watched = Game(:first_light), ticks = 0
   while not watched.is_over() {
     watched.tick()
     ticks += watched.town.travelers.count(
-      it => it.city == city and it.mode() == mode and it.ticks_left == 0
+      it => it.city == city and modes.has(it.mode()) and it.ticks_left == 0
     )
   }
 
@@ -27,13 +27,12 @@ test "the bell ends a neglected shift, and the result compares the cities" {
   wait(1s)
 
   // Eight of the nine carts above are stuck. Below, so are two carts and three boats.
-  above = seconds_stood(:above, :cart)
-  (carts, boats) = (seconds_stood(:below, :cart), seconds_stood(:below, :boat))
-  expect tab.texts(css(".verdict h2"))
-    == ["Solena waited {above - carts - boats} s longer than Anelos"]
-  expect tab.texts(css(".verdict .total strong")) == ["{above} s", "{carts + boats} s"]
+  (above, below) = (seconds_stood(:above, Mode.all), seconds_stood(:below, Mode.all))
+  carts = seconds_stood(:below, [:cart])
+  expect tab.texts(css(".verdict h2")) == ["Solena waited {above - below} s longer than Anelos"]
+  expect tab.texts(css(".verdict .total strong")) == ["{above} s", "{below} s"]
   expect tab.texts(css(".verdict tbody tr > *"))
-    == ["Solena", "{above} s", "0 s", "8", "Anelos", "{carts} s", "{boats} s", "5"]
+    == ["Solena", "{above} s", "0 s", "8", "Anelos", "{carts} s", "{below - carts} s", "5"]
   expect tab.has_text(css(".next-goal"), "with 13 still on the way")
   expect tab.count(css(".verdict .won")) == 0 and not tab.is_visible("Next shift")
 

@@ -19,10 +19,19 @@ pub fn Ledger.ticks(self, mode: Mode) -> Int {
   if mode == :cart { @cart_ticks } else { @boat_ticks }
 }
 
-pub fn Ledger.seconds(self, mode: Mode) -> Int { @ticks(mode) / ticks_per_second }
+pub fn Ledger.total_seconds(self) -> Int { (Int(@cart_ticks) + @boat_ticks) / ticks_per_second }
 
-// This adds the rounded figures, so that those on the page always add up.
-pub fn Ledger.total_seconds(self) -> Int { @seconds(:cart) + @seconds(:boat) }
+// The boats get what's left of the total, so that the figures on the page always add up.
+pub fn Ledger.seconds(self, mode: Mode) -> Int {
+  claim (result * ticks_per_second - @ticks(mode)).abs() < ticks_per_second
+
+  carts = @cart_ticks / ticks_per_second
+  if mode == :cart { carts } else { @total_seconds() - carts }
+}
+
+pub proof fn seconds_add_up(ledger: Ledger) {
+  claim ledger.seconds(:cart) + ledger.seconds(:boat) == ledger.total_seconds()
+}
 
 pub fn Ledger.longest_queue(self) -> Int { @queues.max() else 0 }
 
