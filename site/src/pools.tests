@@ -111,3 +111,16 @@ test "each pool of each city drops its own boat, by its key, its button or its w
     }
   }
 }
+
+test "the third boat of a queue isn't drawn in a pool that it can't be dropped from" {
+  set_time_limit(2m)
+  tab = open_tab("/")
+  tab.set_frame_rate(4)
+  tab.click("Spring Tide")
+  wait(90s)
+
+  third = ".below .boat.waiting[transform='translate(220.0 407.0)']"
+  expect tab.count(css("{third} .droppable")) == 0
+  hull = tab.bounding_box(css("{third} .hull"))
+  expect hull.x + hull.width / 2.0 < tab.bounding_box("West pool below").x + 2.0
+}
