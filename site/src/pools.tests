@@ -124,3 +124,27 @@ test "the third boat of a queue isn't drawn in a pool that it can't be dropped f
   hull = tab.bounding_box(css("{third} .hull"))
   expect hull.x + hull.width / 2.0 < tab.bounding_box("West pool below").x + 2.0
 }
+
+test "each pool is drawn over all of its own tiles, and reaches into no other water" {
+  set_time_limit(2m)
+  tab = start()
+  board = tab.bounding_box(css("svg.action"))
+  scale = layout.width / board.width
+  for (pool, city) in Pool.all.flat_map(it => City.all.map(city => (it, city))) {
+    box = tab.bounding_box("{pool.title} {city.name}")
+    (left, top) = ((box.x - board.x) * scale, (box.y - board.y) * scale)
+    for tile in 0..map.tile_count {
+      if not map.is_passable(:boat, tile) { continue }
+
+      // How far the tile's middle is outside the picture, whose outline is under 1 unit each way.
+      middle = layout.center(tile).seen_in(city)
+      across = max(left - middle.x, middle.x - left - box.width * scale) + 1.0
+      down = max(top - middle.y, middle.y - top - box.height * scale) + 1.0
+      if pool.covers(tile) {
+        expect across < 0.0 and down < 0.0
+      } else {
+        expect across >= layout.tile_width / 2.0 or down >= layout.tile_height / 2.0
+      }
+    }
+  }
+}
