@@ -6,11 +6,11 @@ import ./rules/map { City, Pool }
 pub view PoolButton(pool: Pool, city: City) {
   live has_boat = play.current.town.first_in_pool(pool, city) is not none
 
-  // A harbor pool ends at the waterline, where it joins its reflection.
+  // A harbor pool is three tiles wide, and ends at the waterline, where it joins its reflection.
   outline = if pool == :basin {
     "M-50 0 a50 39 0 0 1 100 0 a50 39 0 0 1 -100 0"
   } else {
-    "M-84 32 a84 70 0 0 1 168 0"
+    "M-66 32 V2 a66 40 0 0 1 132 0 V32"
   }
 
   <g
