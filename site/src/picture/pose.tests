@@ -1,6 +1,8 @@
 import ../rules/game { Game }
 import ../rules/keeper
 import ../rules/map { Bridge }
+import ../rules/town { Town }
+import ../rules/traveler { Errand }
 
 test "nobody jumps between one tick and the next, even at a corner or on turning back" {
   var played = Game(:market_day), expected = Map<Int, Point>()
@@ -54,4 +56,24 @@ test "those who count as waiting are just those who are drawn still until the ne
   }
 
   expect waits > 0
+}
+
+// Whether two who are standing are far enough apart for the middle of each to show. A hull is 21
+// wide, with its outline.
+fn can_both_be_seen(a: Traveler, b: Traveler, everyone: [Traveler]) -> Bool {
+  first = pose_of(a, 0.0).position + pulled_over(a, everyone)
+  second = pose_of(b, 0.0).position + pulled_over(b, everyone)
+  (first.x - second.x).hypot(first.y - second.y) > 10.5
+}
+
+test "the head of a queue isn't hidden by the boat that waits to turn in behind it" {
+  var scene = Town([])
+  for _ in 0..2 {
+    scene.admit(Errand { cargo: :ink, origin: :east_sea, destination: :glasshouse }, :above)
+  }
+
+  for _ in 0..150 { scene.tick() }
+
+  expect scene.travelers.all(it => it.is_waiting())
+  expect can_both_be_seen(scene.travelers[0], scene.travelers[1], scene.travelers)
 }
