@@ -1,6 +1,7 @@
 import ../rules/game { Game }
 import ../rules/keeper
 import ../rules/map { Bridge }
+import ../rules/shift { Shift }
 import ../rules/town { Town }
 import ../rules/traveler { Errand }
 
@@ -76,4 +77,19 @@ test "the head of a queue isn't hidden by the boat that waits to turn in behind 
 
   expect scene.travelers.all(it => it.is_waiting())
   expect can_both_be_seen(scene.travelers[0], scene.travelers[1], scene.travelers)
+}
+
+test "whichever bridges are left raised, nobody in a queue hides another" {
+  set_time_limit(2m)
+  var played = Game(:spring_tide)
+  for bridge in Bridge.all.filter(_ => each(false, true)) { played.tap(bridge) }
+  while not played.is_over() { played.tick() }
+
+  everyone = played.town.travelers
+  queued = everyone.filter(it => it.has_set_out())
+  for later, one in queued {
+    for other in queued[..later] {
+      if one.city == other.city { expect can_both_be_seen(one, other, everyone) }
+    }
+  }
 }
