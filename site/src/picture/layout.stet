@@ -14,6 +14,8 @@ const headroom = 72.0
 pub data Point { x: F64 = 0.0, y: F64 = 0.0 }
 pub Point is vector
 
+pub fn Point.distance_to(self, other: Point) -> F64 { (@x - other.x).hypot(@y - other.y) }
+
 pub fn Point.translation(self) -> Text { "translate({@x.to_fixed(1)} {@y.to_fixed(1)})" }
 
 // Where a point of a city shows in the whole picture. Words are placed by this, to stay readable.

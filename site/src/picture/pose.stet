@@ -15,6 +15,8 @@ table lane_offset(mode: Mode) -> F64 {
   :boat => 11.0
 }
 
+const berth_offset = 6.0
+
 pub fn pose_of(traveler: Traveler, between_ticks: F64) -> Pose {
   (behind, tile, ahead) = (traveler.behind, traveler.tile, traveler.ahead())
   lane = lane_offset(traveler.mode())
@@ -36,16 +38,22 @@ pub fn pose_of(traveler: Traveler, between_ticks: F64) -> Pose {
   Pose { position: mix(back, front, done), heading: front - back, opacity }
 }
 
-// How far a waiting traveler pulls over. A second one on the same spot lies alongside the first.
+// How far a waiting traveler pulls over. A second one on the same spot lies alongside the first. On
+// the inside of a corner, the edges of two tiles are all but the same spot.
 pub fn pulled_over(traveler: Traveler, everyone: [Traveler]) -> Point {
   if not traveler.is_waiting() or traveler.route.barrier() is none { return Point {} }
   is_second = everyone.any(
     other => other.id < traveler.id
       and other.is_waiting()
-      and (other.city, other.tile, other.ahead())
-        == (traveler.city, traveler.tile, traveler.ahead())
+      and other.city == traveler.city
+      and berth(other).distance_to(berth(traveler)) < 12.0
   )
-  right_of(traveler.tile, traveler.ahead()) * (if is_second { -9.0 } else { 6.0 })
+  right_of(traveler.tile, traveler.ahead()) * (if is_second { -9.0 } else { berth_offset })
+}
+
+// Where a traveler waits if it has the spot to itself.
+fn berth(traveler: Traveler) -> Point {
+  pose_of(traveler, 0.0).position + right_of(traveler.tile, traveler.ahead()) * berth_offset
 }
 
 fn mix(from: Point, to: Point, share: F64) -> Point { from + (to - from) * share }
