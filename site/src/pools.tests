@@ -148,3 +148,17 @@ test "each pool is drawn over all of its own tiles, and reaches into no other wa
     }
   }
 }
+
+test "a tap on a queued boat's stern drops that boat, and not the one behind it" {
+  set_time_limit(2m)
+  tab = open_tab("/")
+  tab.set_frame_rate(4)
+  tab.click("Spring Tide")
+  wait(50s)
+
+  // A boat of tulips heads the round pool's queue, with its middle at (533, 270).
+  tab.point_at(css("svg.action"), 533.0, 257.0)
+  tab.pointer_down()
+  tab.pointer_up()
+  expect tab.texts(css(".caption")) == ["A boat of tulips in Anelos, bound for the western sea."]
+}
