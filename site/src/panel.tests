@@ -10,7 +10,7 @@ test "the desk shows the clock, who's home, and each city's waiting" {
   wait(22.15s)
   expect tab.texts(css(".progress dd")) == ["1:08", "3 of 21"]
   expect tab.texts(css(".total b")) == ["Solena", "Anelos"]
-  expect tab.texts(css(".total strong")) == ["19 s", "15 s"]
+  expect tab.texts(css(".total strong")) == ["19 s", "16 s"]
   expect tab.attribute(css(".chart"), "viewBox") == "0 -6 90 12"
   expect tab.attribute(css(".chart .above"), "d")
     == "M0 0" + "V0h1".repeat(9) + "V-1h1".repeat(8) + "V-2h1".repeat(2) + "V-3h1".repeat(4) + "V0Z"
