@@ -1,6 +1,8 @@
 // The times and places here are worked out by hand from the first shift's timetable.
-import test_tabs { css, role, wait }
+import test_tabs { css, open_tab, role, wait }
 import ./helpers { start, states }
+import ./rules/game { Game }
+import ./words
 
 with test_tabs
 
@@ -45,4 +47,44 @@ test "only a long queue's badge turns red" {
   tab.set_frame_rate(5)
   wait(40s)
   expect tab.texts(css(".queue.long text")) == ["5"] and tab.count(css(".queue")) == 4
+}
+
+test "in a crowd, a tap goes to the traveler that it's nearest to" {
+  set_time_limit(3m)
+  tab = open_tab("/")
+  tab.set_frame_rate(4)
+  tab.click("Spring Tide")
+  wait(50s)
+  tab.press("p")
+
+  var model = Game(:spring_tide), taps = 0
+  for _ in 0..50 * 20 { model.tick() }
+
+  everyone = model.town.travelers
+  in_sight = everyone.filter(it => it.has_set_out())
+  middles =
+    in_sight.map(it => (pose_of(it, 0.0).position + pulled_over(it, everyone)).seen_in(it.city))
+  for index, mover in in_sight {
+    for (x, y) in [(-13.0, 0.0), (13.0, 0.0), (0.0, -13.0), (0.0, 13.0)] {
+      point = middles[index] + Point { x, y }
+      is_a_toss_up = middles.count(middle => middle.distance_to(point) < 16.0) > 1
+      is_on_a_bridge =
+        Bridge.all.any(it => layout.center(it.tile).seen_in(mover.city).distance_to(point) < 56.0)
+      is_under_the_banner = (point.x - 550.0).abs() < 230.0 and (point.y - 428.0).abs() < 34.0
+      if is_a_toss_up or is_on_a_bridge or is_under_the_banner { continue }
+      if not (0.0 < point.x < layout.width) { continue }
+
+      tab.point_at(css("svg.action"), point.x, point.y)
+      tab.pointer_down()
+      tab.pointer_up()
+      ahead = layout.center(mover.ahead())
+      expect tab.texts(css(".caption")) == [words.errand(mover)]
+      expect (tab.attribute(css(".route polyline"), "points") else "").starts_with(
+        "{ahead.x},{ahead.y}"
+      )
+      taps += 1
+    }
+  }
+
+  expect taps > 50
 }

@@ -1,7 +1,6 @@
 import ../rules/game { Game }
 import ../rules/keeper
 import ../rules/map { Bridge }
-import ../rules/shift { Shift }
 import ../rules/town { Town }
 import ../rules/traveler { Errand }
 
