@@ -1,6 +1,7 @@
 // The travelers on the board, and the count of those who wait at each bridge.
+import page
 import ./picture/layout { Point }
-import ./picture/pose { pose_of, pulled_over }
+import ./picture/pose { nearest_to, pose_of, pulled_over }
 import ./picture/vehicles { Boat, Cart }
 import ./play
 import ./rules/map { Bridge, City, Mode }
@@ -37,7 +38,7 @@ view Vehicle(mover: Traveler) {
     transform={@placed.position.translation()}
     opacity={@placed.opacity.round_to(2)}
     role="presentation"
-    on.click={play.tap_traveler(mover.id)}
+    on.click={tap_nearest(event)}
   >
     <g class="body" style.translate="{@aside.x}px {@aside.y}px">
       <circle class="reach" class.droppable={mover.can_drop()} r="25"/>
@@ -47,6 +48,16 @@ view Vehicle(mover: Traveler) {
       }
     </g>
   </g>
+}
+
+// In a queue, one traveler's reach lies over the next, so the tap may have been meant for that.
+fn tap_nearest(event: PointerEvent) {
+  board = page.rect(".action") else panic("travelers are drawn on the board")
+  point = Point { x: event.client_x - board.x, y: event.client_y - board.y }
+    * (layout.width / board.width)
+  if nearest_to(point, play.current.town.travelers, play.between_ticks) is some(id) {
+    play.tap_traveler(id)
+  }
 }
 
 pub view FollowedRoute(city: City) {

@@ -40,8 +40,8 @@
 .above .route { --route: #a3195b; }
 .below .route { --route: #ffd479; }
 
-/* A tap that's meant for a bridge mustn't land on whoever is crossing it. */
-.vehicle.crossing { pointer-events: none; }
+/* A tap that's meant for a bridge mustn't land on a cart that's crossing it. Boats are beneath it. */
+.cart.crossing { pointer-events: none; }
 
 @media (prefers-reduced-motion: reduce) {
   .legs, .surfacing { animation: none; }

@@ -56,6 +56,15 @@ fn berth(traveler: Traveler) -> Point {
   pose_of(traveler, 0.0).position + right_of(traveler.tile, traveler.ahead()) * berth_offset
 }
 
+// The id of the traveler that's drawn nearest to a point of the whole picture.
+pub fn nearest_to(point: Point, everyone: [Traveler], between_ticks: F64) -> Int? {
+  in_sight = everyone.filter(it => it.has_set_out())
+  in_sight.min_by(it => {
+    middle = pose_of(it, between_ticks).position + pulled_over(it, everyone)
+    middle.seen_in(it.city).distance_to(point)
+  })?.id
+}
+
 fn mix(from: Point, to: Point, share: F64) -> Point { from + (to - from) * share }
 
 fn right_of(from: Tile, to: Tile) -> Point {
