@@ -1,5 +1,5 @@
 import test_tabs { BrowserTab, css, wait }
-import ./helpers { start, states }
+import ./helpers { click_at, start, states }
 
 with test_tabs
 
@@ -30,6 +30,14 @@ test "a second tap takes the first one back" {
   tab.click("Salt Bridge below")
   wait(500ms)
   expect states(tab, "Salt") == ["open to carts", "open to boats"]
+}
+
+test "a click on a bridge's buoys counts, though they're taken away before it ends" {
+  tab = start()
+  tab.click("Salt Bridge above")
+  wait(700ms)
+  click_at(tab, Point { x: 814.0, y: 351.0 }, held: 150ms)
+  expect states(tab, "Salt") == ["swinging", "swinging"]
 }
 
 test "the tower's clock shows how much of the shift has gone" {

@@ -1,4 +1,5 @@
-import test_tabs { BrowserTab, open_tab, wait }
+import test_tabs { BrowserTab, css, open_tab, wait }
+import ./picture/layout { Point }
 import ./rules/map { Bridge }
 
 // Opens the page at the start of the first shift, with a frame for each tick.
@@ -26,4 +27,12 @@ pub fn win_first_light(tab: BrowserTab) {
   for bridge in Bridge.all { tab.click("{bridge.title} Bridge below") }
 
   wait(20s)
+}
+
+// Clicks a point of the whole picture. A person's click takes a moment, while the game goes on.
+pub fn click_at(tab: BrowserTab, point: Point, held: Duration = 0s) {
+  tab.point_at(css("svg.action"), point.x, point.y)
+  tab.pointer_down()
+  wait(held)
+  tab.pointer_up()
 }

@@ -1,5 +1,5 @@
 import test_tabs { BrowserTab, css, open_tab, wait }
-import ./helpers { start }
+import ./helpers { click_at, start }
 import ./rules/game { Game }
 import ./words
 
@@ -157,8 +157,6 @@ test "a tap on a queued boat's stern drops that boat, and not the one behind it"
   wait(50s)
 
   // A boat of tulips heads the round pool's queue, with its middle at (533, 270).
-  tab.point_at(css("svg.action"), 533.0, 257.0)
-  tab.pointer_down()
-  tab.pointer_up()
+  click_at(tab, layout.Point { x: 533.0, y: 257.0 })
   expect tab.texts(css(".caption")) == ["A boat of tulips in Anelos, bound for the western sea."]
 }

@@ -1,6 +1,6 @@
 // The times and places here are worked out by hand from the first shift's timetable.
 import test_tabs { css, open_tab, role, wait }
-import ./helpers { start, states }
+import ./helpers { click_at, start, states }
 import ./rules/game { Game }
 import ./words
 
@@ -74,9 +74,7 @@ test "in a crowd, a tap goes to the traveler that it's nearest to" {
       if is_a_toss_up or is_on_a_bridge or is_under_the_banner { continue }
       if not (0.0 < point.x < layout.width) { continue }
 
-      tab.point_at(css("svg.action"), point.x, point.y)
-      tab.pointer_down()
-      tab.pointer_up()
+      click_at(tab, point)
       ahead = layout.center(mover.ahead())
       expect tab.texts(css(".caption")) == [words.errand(mover)]
       expect (tab.attribute(css(".route polyline"), "points") else "").starts_with(
