@@ -40,6 +40,22 @@ test "a click on a bridge's buoys counts, though they're taken away before it en
   expect states(tab, "Salt") == ["swinging", "swinging"]
 }
 
+test "a click on any part of a bridge counts, though a swing either way ends during it" {
+  set_time_limit(3m)
+  tab = start()
+  bridge = each(Bridge.eel, Bridge.salt)
+  for x in [-40.0, -20.0, 0.0, 40.0] {
+    for y in [-23.0, 0.0, 27.0] {
+      tab.press(keyboard.bridge_key(bridge))
+      wait(700ms)
+      click_at(tab, layout.center(bridge.tile) + Point { x, y }, held: 150ms)
+      expect states(tab, bridge.title) == ["swinging", "swinging"]
+      tab.press("p")
+      tab.click("Start over")
+    }
+  }
+}
+
 test "the tower's clock shows how much of the shift has gone" {
   tab = start()
   wait(9s)

@@ -86,3 +86,38 @@ test "in a crowd, a tap goes to the traveler that it's nearest to" {
 
   expect taps > 50
 }
+
+// Whether a cart is rounding a corner that it has to itself. It's then drawn afresh, and may be
+// moved in front of others. Neither ever happens to a boat.
+fn is_turning_alone(cart: Traveler, everyone: [Traveler]) -> Bool {
+  cart.mode() == :cart
+    and cart.ticks_left > 2
+    and cart.behind != cart.tile
+    and cart.tile - cart.behind != cart.ahead() - cart.tile
+    and everyone.count(it => it.city == cart.city and it.tile == cart.tile) == 1
+}
+
+test "a click on a cart counts, though it turns or passes another during it" {
+  set_time_limit(3m)
+  tab = open_tab("/")
+  tab.set_frame_rate(10)
+  tab.click("Market Day")
+  var model = Game(:market_day), clicks = 0, caption = ""
+  while model.ticks < 400 {
+    everyone = model.town.travelers
+    turning =
+      everyone.first_where(it => is_turning_alone(it, everyone) and words.errand(it) != caption)
+    if turning is some(cart) {
+      click_at(tab, pose_of(cart, 1.0).position.seen_in(cart.city), held: 200ms)
+      caption = words.errand(cart)
+      expect tab.texts(css(".caption")) == [caption]
+      clicks += 1
+    } else {
+      wait(200ms)
+    }
+
+    for _ in 0..4 { model.tick() }
+  }
+
+  expect clicks > 5
+}
