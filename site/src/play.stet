@@ -97,9 +97,11 @@ pub fn tap(bridge: Bridge) {
   if @is_running { @current.tap(bridge) }
 }
 
+pub fn follow(id: Int) { @followed_id = id }
+
 // Follows a traveler, and drops it if it's a boat in still water.
 pub fn tap_traveler(id: Int) {
-  @followed_id = id
+  follow(id)
   if @is_running and @current.drop_boat(id) and @followed is some(boat) {
     @drops += 1
     show_splash(Splash {

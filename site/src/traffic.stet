@@ -27,6 +27,8 @@ pub view Traffic(city: City, mode: Mode) {
   }
 }
 
+// It's followed as soon as it's pressed, since a cart that's redrawn before the release gets no
+// click.
 view Vehicle(mover: Traveler) {
   live placed = pose_of(mover, play.between_ticks)
   live aside = pulled_over(mover, play.current.town.travelers)
@@ -38,7 +40,8 @@ view Vehicle(mover: Traveler) {
     transform={@placed.position.translation()}
     opacity={@placed.opacity.round_to(2)}
     role="presentation"
-    on.click={tap_nearest(event)}
+    on.pointerdown={if pointed_at(event) is some(id) { play.follow(id) }}
+    on.click={if pointed_at(event) is some(id) { play.tap_traveler(id) }}
   >
     <g class="body" style.translate="{@aside.x}px {@aside.y}px">
       <circle class="reach" class.droppable={mover.can_drop()} r="25"/>
@@ -50,14 +53,11 @@ view Vehicle(mover: Traveler) {
   </g>
 }
 
-// In a queue, one traveler's reach lies over the next, so the tap may have been meant for that.
-fn tap_nearest(event: PointerEvent) {
+// In a queue, one traveler's reach lies over the next, so it's the nearest that's meant.
+fn pointed_at(event: PointerEvent) -> Int? {
   board = page.rect(".action") else panic("travelers are drawn on the board")
-  point = Point { x: event.client_x - board.x, y: event.client_y - board.y }
-    * (layout.width / board.width)
-  if nearest_to(point, play.current.town.travelers, play.between_ticks) is some(id) {
-    play.tap_traveler(id)
-  }
+  offset = Point { x: event.client_x - board.x, y: event.client_y - board.y }
+  nearest_to(offset * (layout.width / board.width), play.current.town.travelers, play.between_ticks)
 }
 
 pub view FollowedRoute(city: City) {

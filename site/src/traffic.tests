@@ -103,6 +103,10 @@ test "a click on a cart counts, though it turns or passes another during it" {
   tab.set_frame_rate(10)
   tab.click("Market Day")
   var model = Game(:market_day), clicks = 0, caption = ""
+
+  // With Eel Bridge down, the carts above go round by the quay.
+  tab.press("a")
+  model.tap(:eel)
   while model.ticks < 400 {
     everyone = model.town.travelers
     turning =

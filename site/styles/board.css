@@ -20,7 +20,9 @@
 .frame { fill: none; stroke: var(--wood); stroke-width: 5; stroke-linecap: round; }
 .frame.paint { stroke: #fffaf0; stroke-width: 3; }
 .weight { fill: var(--wood); stroke: #fffaf0; }
-.gate, .buoys { stroke: #fffaf0; stroke-width: 5; stroke-linecap: round; }
+
+/* These come and go, and a click that began on one would go with it. */
+.gate, .buoys { stroke: #fffaf0; stroke-width: 5; stroke-linecap: round; pointer-events: none; }
 .gate.red { stroke: #e0383e; stroke-dasharray: 6 4; stroke-linecap: butt; }
 .buoys { stroke-dasharray: 0 11; }
 .buoys.red { stroke: #e0383e; stroke-dasharray: 0 22; }
