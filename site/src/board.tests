@@ -68,6 +68,15 @@ test "Enter swings a bridge that has the focus" {
   expect states(tab, "Salt") == ["swinging", "swinging"]
 }
 
+test "Enter that's held on a bridge doesn't take its own tap back" {
+  tab = start()
+  tab.focus("Salt Bridge above")
+  tab.key_down("enter")
+  tab.key_repeat("enter")
+  tab.key_up("enter")
+  expect states(tab, "Salt") == ["swinging", "swinging"]
+}
+
 test "gates stop the carts at a raised bridge, and buoys stop the boats at a lowered one" {
   tab = start()
   expect tab.count(css("[aria-label='Salt Bridge below'] .gate.red")) == 2
