@@ -55,3 +55,24 @@ test "a key that's held down counts once" {
   tab.key_up("d")
   expect states(tab, "Salt") == ["swinging", "swinging"]
 }
+
+test "Enter that's held on any kind of control counts once" {
+  set_time_limit(2m)
+  tab = start()
+  tab.set_frame_rate(4)
+  tab.click("Eel Bridge above")
+  wait(28s)  // Two boats are now in the west pool.
+
+  tab.focus(
+    each(
+      "Salt Bridge below",
+      "West pool above",
+      "Swing Salt Bridge",
+      "Drop a boat from the West pool above",
+    )
+  )
+  tab.key_down("enter")
+  tab.key_repeat("enter")
+  tab.key_up("enter")
+  expect tab.count(css(".lever.asked")) + tab.count(css(".surfacing")) == 1
+}
