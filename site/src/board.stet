@@ -54,7 +54,7 @@ view BridgeButton(bridge: Bridge, city: City) {
     aria-description={@state}
     tabindex="-1"
     on.click={play.tap(bridge)}
-    on.keydown.enter={play.tap(bridge)}
+    on.keydown.enter={if not event.repeat { play.tap(bridge) }}
   >
     <rect class="target" x="-52" y="-36" width="104" height="72" rx="22"/>
     <Drawbridge linked={@linked} city={city}/>

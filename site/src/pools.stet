@@ -21,7 +21,7 @@ pub view PoolButton(pool: Pool, city: City) {
     aria-label="{pool.title} {city.name}"
     tabindex="-1"
     on.click={play.tap_pool(pool, city)}
-    on.keydown.enter={play.tap_pool(pool, city)}
+    on.keydown.enter={if not event.repeat { play.tap_pool(pool, city) }}
   >
     <path class="mirror" d={outline}/>
     <path class="glint" d="M-30 8 l22 -26 M-20 12 l12 -14 M16 18 l14 -16"/>
