@@ -1,4 +1,4 @@
-import test_tabs { css, open_tab, wait }
+import test_tabs { BrowserTab, css, open_tab, wait }
 import ./helpers { start, states }
 
 with test_tabs
@@ -20,6 +20,26 @@ test "on a phone, the page fits and a bridge is large enough for a finger" {
   tab.tap("Salt Bridge below")
   wait(1s)
   expect states(tab, "Salt") == ["open to boats", "open to carts"]
+}
+
+fn is_in_view(tab: BrowserTab, target: Str, window_height: Int) -> Bool {
+  box = tab.bounding_box(target)
+  box.y >= 0.0 and box.y + box.height <= F64(window_height)
+}
+
+test "on a phone that's on its side, the result opens at its comparison of the cities" {
+  set_time_limit(2m)
+  tab = start()
+  tab.resize(800, 360)
+  tab.set_frame_rate(4)
+  wait(92s)
+  expect is_in_view(tab, css(".verdict h2"), 360)
+}
+
+test "on a small phone that's on its side, the lower city's bridges are in view" {
+  tab = start()
+  tab.resize(640, 360)
+  expect is_in_view(tab, "Mill Bridge below", 360)
 }
 
 test "the page survives someone who presses things at random" {
