@@ -42,6 +42,27 @@ test "on a small phone that's on its side, the lower city's bridges are in view"
   expect is_in_view(tab, "Mill Bridge below", 360)
 }
 
+test "in a window of any shape, both cities are in view, and so are the result and its buttons" {
+  set_time_limit(3m)
+  windows = [(1280, 520), (700, 720), (844, 340), (568, 320), (320, 480)]
+  tab = start()
+  tab.set_frame_rate(4)
+  tab.press("p")
+  for (width, height) in windows {
+    tab.resize(width, height)
+    expect is_in_view(tab, css(".stage"), height) and not tab.overflows_horizontally(css("html"))
+    expect tab.bounding_box(css(".banner")).width <= tab.bounding_box(css(".stage")).width
+  }
+
+  tab.press("p")
+  wait(92s)
+  expect tab.is_focused("Try again")
+  for (width, height) in windows.reversed() {
+    tab.resize(width, height)
+    expect is_in_view(tab, css(".verdict hgroup"), height) and is_in_view(tab, "Try again", height)
+  }
+}
+
 test "the page survives someone who presses things at random" {
   set_time_limit(2m)
   tab = start()
