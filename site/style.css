@@ -48,8 +48,10 @@ h1 span { color: var(--night); font-style: italic; }
   .desk .chart { height: 3.5rem; }
 }
 
-/* A phone gives up the ends of the outer streets, to show the bridges larger. */
+/* A phone gives up the ends of the outer streets, to show the bridges larger. Both cities
+   still have to fit below the title, even if it's on its side. */
 @media (max-width: 40rem) {
+  .stage { width: min(100%, (100dvh - 3rem) * 1100 / 856 / 1.18); justify-self: center; }
   .stage > svg { width: 118%; max-width: none; margin-left: -9%; }
   .queue > * { scale: 1.35; }
   .banner button { padding-inline: 0.8rem; font-size: 0.9rem; }

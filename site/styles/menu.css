@@ -24,3 +24,6 @@
 .verdict h2 { font-size: 1.5rem; }
 .verdict .stars svg { width: 2.6rem; height: 2.6rem; stroke-width: 1.2; }
 .verdict .chart { height: clamp(3rem, 100dvh - 34rem, 7rem); }
+
+/* Otherwise a short window would scroll past the result, to show the button that has the focus. */
+.verdict footer { position: sticky; bottom: 0; background: var(--popover); box-shadow: 0 1rem 0 1.5rem var(--popover); }
