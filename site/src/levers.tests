@@ -32,6 +32,23 @@ test "a boat is dropped by its pool's key or button" {
   expect tab.count(css(".below .boat .tulips")) == 1
 }
 
+test "the keys can follow the second boat of a queue, and drop just that one" {
+  set_time_limit(2m)
+  tab = start()
+  tab.set_frame_rate(4)
+  tab.press("a")
+  wait(28s)
+
+  wanted = "A boat of lemons in Solena, bound for the windmill."
+  for _ in 0..tab.count(css(".vehicle")) {
+    if not tab.is_visible(wanted) { tab.press("n") }
+  }
+
+  expect tab.is_visible(wanted) and tab.count(css(".above .route")) == 1
+  tab.press("f")
+  expect tab.count(css(".above .boat .tulips")) == 1 and tab.count(css(".below .boat .lemons")) == 1
+}
+
 test "the levers show each bridge's queues" {
   tab = start()
   wait(19s)
