@@ -1,5 +1,7 @@
-import test_tabs { css, wait }
+import test_tabs { css, open_tab, wait }
 import ./helpers { start, states }
+import ./picture/pose { pose_of }
+import ./rules/game { Game }
 
 with test_tabs
 
@@ -47,6 +49,50 @@ test "the keys can follow the second boat of a queue, and drop just that one" {
   expect tab.is_visible(wanted) and tab.count(css(".above .route")) == 1
   tab.press("f")
   expect tab.count(css(".above .boat .tulips")) == 1 and tab.count(css(".below .boat .lemons")) == 1
+}
+
+test "whoever is drawn can be followed by a key or a button, either way round, even in a pause" {
+  set_time_limit(2m)
+  tab = open_tab("/")
+  tab.set_frame_rate(4)
+  tab.click("Spring Tide")
+  wait(50s)
+  tab.press("p")
+
+  var model = Game(:spring_tide)
+  for _ in 0..50 * 20 { model.tick() }
+
+  drawn = model.town.travelers.filter(it => it.has_set_out())
+  expect tab.count(css(".vehicle")) == drawn.size and drawn.size < model.town.travelers.size
+
+  control = each("n", "b", "Follow the next traveler", "Follow the previous traveler")
+  for mover in if control == "n" or control.contains("next") { drawn } else { drawn.reversed() } {
+    if control.size == 1 { tab.press(control) } else { tab.click(control) }
+    expect tab.texts(css(".caption")) == [words.errand(mover)]
+    expect tab.attribute(css(".{mover.city.name} .followed"), "transform")
+      == pose_of(mover, 0.0).position.translation()
+  }
+
+  if control.size == 1 { tab.press(control) } else { tab.click(control) }
+  expect tab.count(css(".followed")) == 0 and tab.count(css(".route")) == 0
+}
+
+test "a followed boat can be dropped only in still water, and not in a pause" {
+  tab = start()
+  tab.press("f")
+  wait(2s)
+  for _ in 0..tab.count(css(".vehicle")) {
+    if not tab.has_text(css(".caption"), "A boat of tulips") { tab.press("n") }
+  }
+
+  tab.press("f")
+  expect tab.is_disabled("Drop the followed boat")
+  wait(3s)
+  for key in ["p", "f", "p"] { tab.press(key) }
+
+  expect tab.count(css(".above .boat .tulips")) == 1
+  tab.click("Drop the followed boat")
+  expect tab.count(css(".below .boat .tulips")) == 1
 }
 
 test "the levers show each bridge's queues" {

@@ -3,9 +3,7 @@ import ./keyboard
 
 with test_tabs
 
-// Makes the automatic keeper's next move, on the page by its key and in the model by the rules. A
-// pool's key drops the boat at the head of its queue, which may not be the one that the keeper
-// meant.
+// Makes the automatic keeper's next move, on the page by its keys and in the model by the rules.
 fn make_move(tab: BrowserTab, edit model: Game) {
   move = keeper.next_move(model.town) else return
   match move {
@@ -14,10 +12,15 @@ fn make_move(tab: BrowserTab, edit model: Game) {
       model.tap(bridge)
     }
     :drop_boat(id) => {
-      boat = model.town.travelers.first_where(it => it.id == id) else panic("it's on the way")
-      pool = Pool.all.first_where(it => it.covers(boat.tile)) else panic("it's in a pool")
-      tab.press(keyboard.pool_key(pool, boat.city))
-      expect model.town.first_in_pool(pool, boat.city) is some(first) and model.drop_boat(first)
+      in_sight = model.town.travelers.filter(it => it.has_set_out())
+      for _ in in_sight {
+        if tab.count(css(".route")) > 0 { tab.press("b") }
+      }
+
+      for _ in 0..in_sight.count(it => it.id <= id) { tab.press("n") }
+
+      tab.press("f")
+      expect model.drop_boat(id)
     }
   }
 }
@@ -37,12 +40,12 @@ fn play_through(tab: BrowserTab, chosen: Shift) -> Game {
   model
 }
 
-test "each shift ends on the page as it does by the rules, and is saved as its own record" {
+test "keys alone win three stars in each shift, as the rules say, and its own record is saved" {
   set_time_limit(5m)
   chosen = each(Shift.all)
   tab = open_tab("/")
   outcome = play_through(tab, chosen).outcome()
-  expect outcome.stranded == 0
+  expect outcome.stars(chosen) == 3
   expect tab.texts(css(".verdict .total strong")) == ["{outcome.above} s", "{outcome.below} s"]
   expect tab.count(css(".verdict .won")) == outcome.stars(chosen)
 
