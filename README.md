@@ -12,7 +12,8 @@ It's written in Stet, and drawn in HTML and SVG. Stet's pages are experimental, 
 
 - **Tap a bridge** in either city to swing both. A pair that's in use lets nobody new on, and swings once it's clear. A second tap takes the first back. The keys are Q W E and A S D.
 - **Tap a boat in still water,** or its pool, to drop it into the other city. The keys are 1 2 3 above, and Z X C below.
-- **Tap a cart, or any other boat,** to see its route and where it's bound. P pauses.
+- **Tap a cart, or any other boat,** to see its route and where it's bound. N and B follow the next traveler and the one before, and F drops the followed boat.
+- **P pauses.** You can follow travelers in a pause, but can't make a move.
 
 There are four shifts, and each has the same traffic every time. A shift ends when everyone is home, or at the closing bell, and the result compares the two cities' waiting. Getting everyone home wins a star. The other two go by the city that waited longer. The browser keeps your best result in each shift.
 

@@ -1,6 +1,6 @@
 // The keys, which are laid out like the upper city's bridges.
 import widgets/shortcuts { Command }
-import ./play
+import ./play { Direction }
 import ./rules/map { Bridge, City, Pool }
 
 pub table bridge_key(bridge: Bridge) -> Str {
@@ -21,12 +21,23 @@ pub table pool_key(pool: Pool, city: City) -> Str {
   :east  | :below => "c"
 }
 
-type Order = swing(Bridge) | drop_from(pool: Pool, city: City) | pause
+pub table follow_key(direction: Direction) -> Str {
+  :previous => "b"
+  :next => "n"
+}
+
+pub const drop_key = "f"
+
+type Order = swing(Bridge) | drop_from(pool: Pool, city: City) | follow(Direction) | drop_followed | pause
 
 var listener = shortcuts.Listener()
 
 fn commands() -> List<Command<Order>> {
-  var all: List<Command<Order>> = [Command { id: Order.pause, label: "Pause", keys: "p" }]
+  var all: List<Command<Order>> = [Command { id: Order.pause, label: "Pause", keys: "p" }, Command { id: Order.drop_followed, label: "Drop", keys: drop_key }]
+  for direction in Direction.all {
+    all.push(Command { id: Order.follow(direction), label: "Follow", keys: follow_key(direction) })
+  }
+
   for bridge in Bridge.all {
     all.push(Command { id: Order.swing(bridge), label: bridge.title, keys: bridge_key(bridge) })
   }
@@ -51,6 +62,8 @@ pub fn press(event: KeyEvent) {
   match order {
     :swing(bridge) => play.tap(bridge)
     :drop_from(pool, city) => play.tap_pool(pool, city)
+    :follow(direction) => play.follow_another(direction)
+    :drop_followed => play.tap_followed()
     :pause => play.toggle_pause()
   }
 }

@@ -2,7 +2,7 @@
 import icons { Icon }
 import widgets/shortcuts { KeyCaps }
 import ./keyboard
-import ./play
+import ./play { Direction }
 import ./rules/map { Bridge, City, Pool }
 import ./words
 
@@ -14,6 +14,9 @@ pub view Levers() {
         for city in City.all { <DropButton pool={pool} city={city}/> }
       </div>
     }
+    <FollowButton direction={:previous} title="Previous"/>
+    <FollowButton direction={:next} title="Next"/>
+    <DropFollowedButton/>
   </div>
 }
 
@@ -48,5 +51,28 @@ view DropButton(pool: Pool, city: City) {
   >
     <Icon name={if city == :above { icons.waves_arrow_down } else { icons.waves_arrow_up }}/>
     <KeyCaps keys={keyboard.pool_key(pool, city)}/>
+  </button>
+}
+
+view FollowButton(direction: Direction, title: Str) {
+  <button
+    class="plain follow"
+    aria-label="Follow the {direction.name} traveler"
+    on.click={play.follow_another(direction)}
+  >
+    {title}
+    <KeyCaps keys={keyboard.follow_key(direction)}/>
+  </button>
+}
+
+view DropFollowedButton() {
+  <button
+    class="plain follow"
+    aria-label="Drop the followed boat"
+    aria-disabled={play.phase != :playing or not (play.followed is some(boat) and boat.can_drop())}
+    on.click={play.tap_followed()}
+  >
+    "Drop"
+    <KeyCaps keys={keyboard.drop_key}/>
   </button>
 }

@@ -99,6 +99,17 @@ pub fn tap(bridge: Bridge) {
 
 pub fn follow(id: Int) { @followed_id = id }
 
+pub type Direction = previous | next
+
+// Goes through those who are in sight, in the timetable's order. Past either end, it follows
+// nobody.
+pub fn follow_another(direction: Direction) {
+  var ids = @current.town.travelers.filter(it => it.has_set_out()).map(it => it.id)
+  if direction == :previous { ids.reverse() }
+  passed = if ids.find_where(id => id == @followed_id) is some(index) { index + 1 } else { 0 }
+  @followed_id = ids.get(passed)
+}
+
 // Follows a traveler, and drops it if it's a boat in still water.
 pub fn tap_traveler(id: Int) {
   follow(id)
@@ -110,6 +121,10 @@ pub fn tap_traveler(id: Int) {
       position: pose_of(boat, @between_ticks).position,
     })
   }
+}
+
+pub fn tap_followed() {
+  if @followed_id is some(id) { tap_traveler(id) }
 }
 
 pub fn tap_pool(pool: Pool, city: City) {

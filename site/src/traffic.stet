@@ -36,6 +36,7 @@ view Vehicle(mover: Traveler) {
   <g
     class="vehicle {mover.mode().name}"
     class.crossing={mover.is_at_a_bridge()}
+    class.followed={play.followed?.id == mover.id}
     class.waiting={mover.is_waiting()}
     transform={@placed.position.translation()}
     opacity={@placed.opacity.round_to(2)}

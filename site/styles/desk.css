@@ -15,7 +15,7 @@
 .total b { font: 1.25rem var(--font-heading); }
 .total strong { font-size: 1.35rem; }
 .total small { color: var(--quiet); }
-.chart { width: 100%; height: clamp(3rem, 100dvh - 39rem, 8rem); }
+.chart { width: 100%; height: clamp(3rem, 100dvh - 41.5rem, 8rem); }
 .chart path { fill: currentColor; }
 .chart line { stroke: #fff8; vector-effect: non-scaling-stroke; }
 
@@ -42,4 +42,5 @@
 .held.nobody { background: var(--well); color: var(--quiet); }
 .drops { display: flex; gap: 0.2rem; }
 .drops button { display: flex; flex: 1; align-items: center; justify-content: center; gap: 0.25rem; min-height: 2.4rem; padding: 0; color: var(--tone); }
-.drops button[aria-disabled="true"] { opacity: 0.4; }
+.follow { display: flex; align-items: center; justify-content: center; gap: 0.4rem; min-height: 2.2rem; padding: 0; font-size: 0.8rem; }
+.levers button[aria-disabled="true"] { opacity: 0.4; }

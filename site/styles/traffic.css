@@ -34,11 +34,12 @@
 
 .reach { fill: transparent; }
 .reach.droppable { fill: #ffffff38; stroke: #fff; stroke-width: 2; }
+.followed .reach { stroke: var(--route); stroke-width: 3; }
 
 .route { fill: none; stroke: var(--route); stroke-width: 5; stroke-linecap: round; pointer-events: none; }
 .route polyline { stroke-dasharray: 0 11; }
-.above .route { --route: #a3195b; }
-.below .route { --route: #ffd479; }
+.city.above { --route: #a3195b; }
+.city.below { --route: #ffd479; }
 
 /* A tap that's meant for a bridge mustn't land on a cart that's crossing it. Boats are beneath it. */
 .cart.crossing { pointer-events: none; }
