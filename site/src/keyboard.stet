@@ -23,17 +23,25 @@ pub table pool_key(pool: Pool, city: City) -> Str {
 
 pub table follow_key(direction: Direction) -> Str {
   :previous => "b"
-  :next => "n"
+  :next     => "n"
 }
 
 pub const drop_key = "f"
 
-type Order = swing(Bridge) | drop_from(pool: Pool, city: City) | follow(Direction) | drop_followed | pause
+type Order =
+  | swing(Bridge)
+  | drop_from(pool: Pool, city: City)
+  | follow(Direction)
+  | drop_followed
+  | pause
 
 var listener = shortcuts.Listener()
 
 fn commands() -> List<Command<Order>> {
-  var all: List<Command<Order>> = [Command { id: Order.pause, label: "Pause", keys: "p" }, Command { id: Order.drop_followed, label: "Drop", keys: drop_key }]
+  var all: List<Command<Order>> = [
+    Command { id: Order.pause, label: "Pause", keys: "p" },
+    Command { id: Order.drop_followed, label: "Drop", keys: drop_key },
+  ]
   for direction in Direction.all {
     all.push(Command { id: Order.follow(direction), label: "Follow", keys: follow_key(direction) })
   }

@@ -8,6 +8,7 @@ import ./traveler { Traveler }
 pub fn may_step(traveler: Traveler, everyone: [Traveler]) -> Bool {
   require not traveler.route.is_finished()
   claim if result { not is_barred(traveler.route.shut, traveler.route.rest()[1]) }
+  claim result or is_held_up(traveler, everyone)
 
   rest = traveler.route.rest()
   if is_barred(traveler.route.shut, rest[1]) { return false }
@@ -25,6 +26,17 @@ pub fn may_step(traveler: Traveler, everyone: [Traveler]) -> Bool {
   }
 
   not everyone.any(other => is_in_lane(other, traveler, rest[..2]))
+}
+
+// The only reasons to stand. One is a shut bridge just ahead. The other, for someone who's clear of
+// the bridges, is a traveler of the same city who's further along the same way.
+pub spec fn is_held_up(traveler: Traveler, everyone: [Traveler]) -> Bool {
+  rest = traveler.route.rest()
+  is_barred(traveler.route.shut, rest[1])
+    or (not traveler.is_at_a_bridge() and any other in everyone {
+      other.city == traveler.city
+        and any i in 1..rest.size { other.tile == rest[i - 1] and other.ahead() == rest[i] }
+    })
 }
 
 // Whether `other` is on this stretch of the traveler's route, and going the same way.

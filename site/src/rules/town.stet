@@ -243,6 +243,11 @@ fn Town.move_traveler(edit self, index: Int) {
   claim has_had_its_turn((old @travelers)[index], @travelers[index]) and @admitted == old @admitted
   claim every i, was in old @travelers { i == index or identical(@travelers[i], was) }
 
+  // Nobody is left standing without a reason.
+  claim @travelers[index].is_moving()
+    or @travelers[index].is_home()
+    or queueing.is_held_up(@travelers[index], @travelers)
+
   @travelers[index].roll()
   if @travelers[index].is_moving() or @travelers[index].has_arrived() { return }
   if queueing.may_step(@travelers[index], @travelers) {
