@@ -24,6 +24,7 @@ pub type Game {
 
 pub fn Game.new(shift: Shift) -> Game {
   claim result.shift == shift and result.ticks == 0 and result.town.admitted == 0
+  claim result.arrivals == timetable(shift)
   claim every city: City {
     every mode: Mode { result.ledger(city).ticks(mode) == 0 }
   }

@@ -150,7 +150,10 @@ pub spec fn only_drops(before: Town, after: Town, id: Int) -> Bool {
     and every i, was in before.travelers {
       now = after.travelers[i]
       if was.id == id and was.can_drop() {
-        was.mode() == :boat and now.city != was.city and is_in_place(was, now)
+        was.mode() == :boat
+          and now.city != was.city
+          and is_in_place(was, now)
+          and now.ticks_stood == 0
       } else {
         identical(now, was)
       }

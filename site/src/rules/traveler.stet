@@ -73,7 +73,7 @@ pub fn Traveler.can_drop(self) -> Bool {
 }
 
 pub spec fn Traveler.is_at_its_origin(self) -> Bool {
-  @tile == @errand.origin.tile and @ahead() == @tile and @ticks_left == 0
+  @tile == @errand.origin.tile and @ahead() == @tile and @ticks_left == 0 and @ticks_stood == 0
 }
 
 // It's the same traveler with the same errand, just as far across the same tile.
@@ -100,6 +100,7 @@ spec fn stays_on_its_tile(was: Traveler, now: Traveler) -> Bool {
     and now.tile == was.tile
     and now.ahead() == was.ahead()
     and now.ticks_left == max(was.ticks_left - 1, 0)
+    and (now.is_moving() or now.is_home() or now.ticks_stood == was.ticks_stood + 1)
 }
 
 spec fn takes_a_step(was: Traveler, now: Traveler) -> Bool {
