@@ -1,5 +1,5 @@
-.city.above { --outline: #3b2a25; --horse: #5d3a26; --wagon: #2e6f8e; --hull: #b8402f; --boards: #f3d9a8; }
-.city.below { --outline: #14122e; --horse: #f1efff; --wagon: #f08a6c; --hull: #e8e6ff; --boards: #6d5aa8; }
+.city.above { --outline: #3b2a25; --horse: #5d3a26; --wagon: #2e6f8e; --hull: #b8402f; --boards: #f3d9a8; --route: #a3195b; }
+.city.below { --outline: #14122e; --horse: #f1efff; --wagon: #f08a6c; --hull: #e8e6ff; --boards: #6d5aa8; --route: #ffd479; }
 
 .vehicle .body { transition: translate 0.35s; }
 
@@ -38,8 +38,6 @@
 
 .route { fill: none; stroke: var(--route); stroke-width: 5; stroke-linecap: round; pointer-events: none; }
 .route polyline { stroke-dasharray: 0 11; }
-.city.above { --route: #a3195b; }
-.city.below { --route: #ffd479; }
 
 /* A tap that's meant for a bridge mustn't land on a cart that's crossing it. Boats are beneath it. */
 .cart.crossing { pointer-events: none; }

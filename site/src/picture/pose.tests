@@ -63,7 +63,7 @@ test "those who count as waiting are just those who are drawn still until the ne
 fn can_both_be_seen(a: Traveler, b: Traveler, everyone: [Traveler]) -> Bool {
   first = pose_of(a, 0.0).position + pulled_over(a, everyone)
   second = pose_of(b, 0.0).position + pulled_over(b, everyone)
-  (first.x - second.x).hypot(first.y - second.y) > 10.5
+  first.distance_to(second) > 10.5
 }
 
 test "the head of a queue isn't hidden by the boat that waits to turn in behind it" {
