@@ -8,6 +8,13 @@ It's written in Stet, and drawn in HTML and SVG. Stet's pages are experimental, 
     stet test           # some of the tests need Chromium
     stet prove
 
+## Questions for the owner
+
+- **Should a boat be droppable until it touches a bridge?** It counts as using one for the whole tile on either side. So a boat that sails through the round pool can be dropped for only 0.6 of its 1.8 seconds there. Its white ring shows when.
+- **Should a traveler pass a queue for another bridge?** If any bridge on its own way is shut, it waits behind that queue, and is counted on the badge of its own bridge, which may be far off. Letting it by would change what every target means.
+- **Should a detour count as waiting?** It doesn't, so a city isn't charged for a cart that's sent the long way round.
+- **Should a shift outlast a reload?** Only records are kept. A browser that crashes may lose one that was set in the last minute, and one whose storage is full says that it couldn't save.
+
 ## How to play
 
 - **Tap a bridge** in either city to swing both. A pair that's in use lets nobody new on, and swings once it's clear. A second tap takes the first back. The keys are Q W E and A S D.
@@ -22,8 +29,9 @@ Where the brief was silent:
 - A city's waiting is all the time that its carts and boats stand still, including any that are queued out of sight. A detour isn't waiting. The total is rounded down to a second, and the comparison and the stars go by that. A dropped boat leaves its waiting with the city where it stood.
 - A bridge that has been asked to swing isn't available to anyone who isn't already on it.
 - A cart with no open route takes the one with the fewest shut bridges, and queues at the first.
-- A boat can't be dropped while any of it is under a bridge.
-- A queue pulls over for those whose way is open. In a jam, travelers may be drawn overlapping.
+- A boat can't be dropped from when a bridge lets it in until it has crossed the tile beyond.
+- A queue pulls over for those whose way is open. Two who wait on one spot lie side by side. A third, such as a boat that's dropped there, may hide one of them, which N and B still reach.
+- Where travelers are close together, a tap goes to the nearest.
 
 ## The rules that it keeps
 
@@ -35,13 +43,14 @@ These are proved, in site/src/rules. The page can change a game only by `Game.ti
 | Neither bridge of a pair moves while either is in use. Only a tap asks a pair to swing, and it then moves at each tick that finds it empty. | town.stet, game.stet | That "in use" covers whoever is drawn touching a bridge is only tested. |
 | A cart is only ever on a bridge that lies flat, and a boat under one that's fully raised. So the two never meet. | town.stet | The same. |
 | Every route is planned for the bridges as they are now, in the traveler's own city. If any way to the destination is open, the route is open too, and no open way is shorter. | route.stet, map.stet, town.stet | That the search ends and finds a route is only tested, from every street or water tile and with every set of shut bridges. |
-| A tick keeps each traveler in its city. It goes on across its tile, and at the far edge it may take one step of its route. A tap on a bridge moves nobody. | town.stet, game.stet | Who has to stand at an edge is only tested, apart from at a shut bridge. So no proof says that anyone gets home. |
-| A boat can be dropped just when it's in still water and clear of the bridges. It keeps its cargo, its destination, its tile and how far across that it is. Nobody else changes. | traveler.stet, town.stet, game.stet | Which tiles are still water is only tested. |
+| A tick keeps each traveler in its city. It goes on across its tile, and at the far edge it may take one step of its route. A tap on a bridge moves nobody. | town.stet, game.stet | |
+| At its turn in a tick, a traveler stands only before a shut bridge, or else clear of the bridges and behind someone who's going the same way in its city. | queueing.stet, town.stet | That's proved of one turn, and not of the whole tick. How close the other has to be is only tested. So is that queues clear, and no proof says that anyone gets home. |
+| A boat can be dropped just when it's in still water and clear of the bridges. It keeps its cargo, its destination, its tile and how far across that it is. Nobody else changes. | traveler.stet, town.stet, game.stet | Which tiles are still water, and that the pools are drawn there, is only tested. |
 | A pool picks one of its own boats that has stood longest, if it has any that can drop. | town.stet | That each control asks the right pool is only tested. |
 | Travelers set out in the timetable's order, from their origins, as soon as they're due and no sooner. | game.stet | What's in a timetable, and that it's in order of time, are only tested. |
 | Everyone who has set out is either on the way or counted as home. A traveler is counted just when it reaches the edge of its destination's tile. | town.stet, game.stet | |
 | Each tick charges a city once for each of its own travelers who's waiting. Those are just the ones who don't move between that tick and the next. | town.stet, ledger.stet, game.stet | That they're the ones who are drawn still is only tested, as are the chart, the badges and "Most at once". |
-| A shift ends just when everyone is home, or at the bell. Its result has each city's own waiting, and the number who aren't home. The stars follow the shift's targets, and more waiting never earns more. | game.stet | The words that compare the cities are only tested. |
+| A shift ends just when everyone is home, or at the bell. Its result has each city's own waiting, which is greater only for a city that really waited longer, and the number who aren't home. The stars follow the shift's targets, and more waiting never earns more. | game.stet | The words that compare the cities are only tested. Two cities that waited the same whole seconds are a tie. |
 | A result changes only its own shift's record, and only if it's a better win. A shift's stars are the most that have been won in it. | best.stet | That the page passes the right shift, and saves and shows its record, is only tested, by winning each shift. |
 
 The compiler also checks that every tap and drop goes through `play.tap`, `play.tap_traveler` or the automatic keeper (app.stet), and that `tick_shift` makes none (play.stet). That only the player's controls call the first two, and that the keeper plays only behind the menu, is only tested.
@@ -50,9 +59,9 @@ These are only tested, too:
 
 - Nobody stops on a bridge, and any jam can be cleared. Travelers go one behind another, and don't wait for oncoming traffic or for the other city's.
 - Three stars can be won in every shift, at a move every second and a half. That's by the automatic keeper that plays behind the menu. No person has tried the targets.
-- What the page draws and says, and what its taps and keys do. Each shift is played through by its keys, and has to end as the rules alone say.
+- What the page draws and says, and what its taps and keys do. The keeper's moves in each shift are made by the keys, with no time taken to pick a boat, and it has to end as the rules alone say.
 
-Two things are checked as the game runs, and would panic: that an errand joins two different places for the same kind of traffic, and that a route was found.
+Two rules are checked as the game runs, and would panic: that an errand joins two different places for the same kind of traffic, and that a route was found.
 
 ## The code
 
