@@ -8,28 +8,38 @@ It's written in Stet, and drawn in HTML and SVG. Stet's pages are experimental, 
     stet test           # some of the tests need Chromium
     stet prove
 
-## Questions for the owner
-
-- **Should a boat be droppable until it touches a bridge?** It counts as using one for the whole tile on either side. So a boat that sails through the round pool can be dropped for only 0.6 of its 1.8 seconds there. Its white ring shows when.
-- **Should a traveler pass a queue for another bridge?** If any bridge on its own way is shut, it waits behind that queue, and is counted on the badge of its own bridge, which may be far off. Letting it by would change what every target means.
-- **Should a detour count as waiting?** It doesn't, so a city isn't charged for a cart that's sent the long way round.
-- **Should a shift outlast a reload?** Only records are kept. A browser that crashes may lose one that was set in the last minute, and one whose storage is full says that it couldn't save.
-
 ## How to play
 
 - **Tap a bridge** in either city to swing both. A pair that's in use lets nobody new on, and swings once it's clear. A second tap takes the first back. The keys are Q W E and A S D.
 - **Tap a boat in still water,** or its pool, to drop it into the other city. The keys are 1 2 3 above, and Z X C below.
-- **Tap a cart, or any other boat,** to see its route and where it's bound. N and B follow the next traveler and the one before, and F drops the followed boat.
+- **Tap a cart, or any other boat,** to see its route and where it's bound. N and B follow the next traveler and the one before, and F drops the followed boat. R follows the fresh rush order that has the least left.
 - **P pauses.** You can follow travelers in a pause, but can't make a move.
 
-There are four shifts, and each has the same traffic every time. A shift ends when everyone is home, or at the closing bell, and the result compares the two cities' waiting. Getting everyone home wins a star. The other two go by the city that waited longer. The browser keeps your best result in each shift.
+There are four shifts, and each has the same traffic every time. A shift ends when everyone is home, or at the closing bell, and the result compares the two cities' waiting. Getting everyone home wins a star. The other two go by the city that waited longer. A star that can no longer be won is struck out on the desk. The browser keeps your best result in each shift.
 
-Where the brief was silent:
+### The Long Watch
 
-- A city's waiting is all the time that its carts and boats stand still, including any that are queued out of sight. A detour isn't waiting. The total is rounded down to a second, and the comparison and the stars go by that. A dropped boat leaves its waiting with the city where it stood.
+A watch has a number from 1 to 9999, which settles its traffic. Ordinary carts and boats come for five minutes, 30, 40, 50, 60 and then 70 a minute in the two cities together, and the bell is 45 s later. Everything else works as in a shift.
+
+- **A rush order** sets out every 10 s, from 0:10 to 5:00, in Solena and Anelos by turns. It's announced 5 s before, in words and by a mark on the board. Each has a bridge on its way, and none has right of way.
+- **It stays fresh** through 3 s of waiting in all, even out of sight, and spoils at any more. Moving and dropping leave that time as it is. A spoiled order goes on as an ordinary traveler.
+- **The watch ends** at the third spoiled order, when twelve are waiting at once in one city, when everyone is home, or at the bell. If several happen together, the first of those is the reason.
+- **The score** is the orders that got home fresh, including any in the last moment. The browser keeps one best watch: the higher score, and then the less waiting in the slower city. A full tie, a score of 0 or a watch that's abandoned changes nothing.
+
+### The finer rules
+
+The owner has settled these:
+
+- A boat can't be dropped from when a bridge lets it in until it has crossed the tile beyond. So one that sails through the round pool can be dropped for only 0.6 of its 1.8 seconds there. Its white ring shows when.
+- A traveler with a shut bridge on its own way doesn't pass a queue for another bridge. It waits behind that queue, and is counted on the badge of its own bridge, which may be far off.
+- A detour isn't waiting, so a city isn't charged for a cart that's sent the long way round.
+- Neither a shift nor a watch outlasts a reload. Only records are kept. A browser that crashes may lose one that was set in the last minute, and one whose storage is full says that it couldn't save.
+
+Where the brief and the ticket were silent:
+
+- A city's waiting is all the time that its carts and boats stand still, including any that are queued out of sight. The total is rounded down to a second, and the comparison and the stars go by that. A dropped boat leaves its waiting with the city where it stood.
 - A bridge that has been asked to swing isn't available to anyone who isn't already on it.
 - A cart with no open route takes the one with the fewest shut bridges, and queues at the first.
-- A boat can't be dropped from when a bridge lets it in until it has crossed the tile beyond.
 - A queue pulls over for those whose way is open. Two who wait on one spot lie side by side. A third, such as a boat that's dropped there, may hide one of them, which N and B still reach.
 - Where travelers are close together, a tap goes to the nearest.
 
