@@ -1,4 +1,5 @@
-import ./shift { Shift }
+import ./game { Outcome }
+import ./shift { Arrival, Shift, timetable }
 import ./traveler { Errand }
 
 test "three stars can be won in every shift, at a move every second and a half" {
@@ -30,4 +31,32 @@ test "it drops a boat that's held in still water, and taps for one that's held e
   expect next_move(town) == :drop_boat(1)
   expect town.drop_boat(1)
   expect next_move(town) == :tap(:glass)
+}
+
+// Records are saved against these, so a change to a shift's traffic or to the rules has to show.
+test "each shift keeps its traffic, and the result that the keeper gets in it" {
+  (shift, checksum, above, below) = each(
+    (Shift.first_light, 459275, 3, 13),
+    (Shift.market_day, 209784, 24, 48),
+    (Shift.spring_tide, 838301, 82, 143),
+    (Shift.lantern_feast, 815093, 132, 145),
+  )
+  expect checksum_of(timetable(shift)) == checksum
+
+  var game = Game(shift)
+  while not game.is_over() { play_tick(edit game) }
+
+  expect game.outcome() == Outcome { above, below, stranded: 0 }
+}
+
+fn checksum_of(arrivals: [Arrival]) -> Int {
+  var sum = 0
+  for it in arrivals {
+    (cargo, from, to) = (it.errand.cargo, it.errand.origin, it.errand.destination)
+    for part in [it.tick, Int(it.city), Int(cargo), Int(from), Int(to)] {
+      sum = (sum * 31 + part) % 1_000_003
+    }
+  }
+
+  sum
 }
