@@ -8,7 +8,7 @@ import ./traveler { Cargo, Errand }
 pub const ticks_per_second = 20
 
 // The time between the end of the traffic and the closing bell.
-const grace_seconds = 45
+pub const grace_seconds = 45
 
 // Traffic arrives for `seconds`. `good` and `perfect` are the most seconds that either city may
 // wait, for two stars and for three.
@@ -32,7 +32,7 @@ pub fn Shift.next(self) -> Shift? { Shift.all.get(Int(self) + 1) }
 // Every shift starts with these raised above, which leaves neither city a clear way across.
 pub const raised_at_start: List<Bridge> = [:mill, :eel, :clock]
 
-pub data Arrival { tick: Int, city: City, errand: Errand }
+pub data Arrival { tick: Int, city: City, errand: Errand, is_rush: Bool = false }
 
 // So many travelers of one kind, spread evenly between two times in seconds.
 data Wave { city: City, mode: Mode, count: Int, from: Int, until: Int }
@@ -80,21 +80,22 @@ pub fn timetable(shift: Shift) -> List<Arrival> {
     gap = (wave.until - wave.from) * ticks_per_second / wave.count
     for index in 0..wave.count {
       tick = wave.from * ticks_per_second + index * gap + rng.below(ticks_per_second)
-      arrivals.push(Arrival { tick, city: wave.city, errand: draw_errand(edit rng, wave) })
+      errand = draw_errand(edit rng, wave.city, wave.mode)
+      arrivals.push(Arrival { tick, city: wave.city, errand })
     }
   }
 
   arrivals.sorted_by(arrival => arrival.tick)
 }
 
-fn draw_errand(edit rng: random.Rng, wave: Wave) -> Errand {
-  wares: [Cargo; 3] = if wave.city == :above {
+pub fn draw_errand(edit rng: random.Rng, city: City, mode: Mode) -> Errand {
+  wares: [Cargo; 3] = if city == :above {
     [:lemons, :tulips, :timber]
   } else {
     [:pearls, :lanterns, :ink]
   }
 
-  places = Place.all.filter(place => place.mode == wave.mode)
+  places = Place.all.filter(place => place.mode == mode)
   loop {
     ends = rng.sample(places, 2)
     if needs_a_bridge(ends[0], ends[1]) {
