@@ -24,7 +24,7 @@ pub view Board(children: view()) {
         <g class="city {city.name}" transform={layout.flip_for(city)}>
           <Clockwork
             ticks={F64(play.current.ticks) + play.between_ticks}
-            closing_tick={play.current.shift.closing_tick()}
+            closing_tick={play.current.duty.closing_tick()}
           />
           for pool in Pool.all { <PoolButton pool={pool} city={city}/> }
           <Splashes/>

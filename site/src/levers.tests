@@ -59,7 +59,7 @@ test "whoever is drawn can be followed by a key or a button, either way round, e
   wait(50s)
   tab.press("p")
 
-  var model = Game(:spring_tide)
+  var model = Game(:shift(:spring_tide))
   for _ in 0..50 * 20 { model.tick() }
 
   drawn = model.town.travelers.filter(it => it.has_set_out())

@@ -36,7 +36,7 @@ view ShiftButton(choice: Shift) {
     class="plain"
     aria-label={choice.title}
     aria-describedby="about-{choice.name}"
-    on.click={play.start(choice)}
+    on.click={play.start(:shift(choice))}
   >
     <b>{choice.title}</b>
     <span id="about-{choice.name}">
@@ -53,7 +53,7 @@ pub view StartBanner() {
   live offered = records.first_unwon else Shift.lantern_feast
 
   <div class="banner">
-    <button class="primary" autofocus on.click={play.start(@offered)}>
+    <button class="primary" autofocus on.click={play.start(:shift(@offered))}>
       <Icon name={icons.play}/>"Start {@offered.title}"
     </button>
   </div>
@@ -64,7 +64,7 @@ pub view PauseBanner() {
     <button class="primary" autofocus on.click={play.toggle_pause()}>
       <Icon name={icons.play}/>"Resume"
     </button>
-    <button on.click={play.start(play.current.shift)}>"Start over"</button>
+    <button on.click={play.start(play.current.duty)}>"Start over"</button>
     <button on.click={play.leave()}>"All shifts"</button>
   </div>
 }

@@ -8,7 +8,7 @@ import ./words
 
 pub view Panel() {
   <header>
-    <h2>{play.current.shift.title}</h2>
+    <h2>{play.current.duty.title()}</h2>
     <button
       class="ghost icon"
       aria-label="Pause"
@@ -23,7 +23,7 @@ pub view Panel() {
     <div><dt>"Home"</dt><dd>"{play.current.town.delivered} of {play.current.expected()}"</dd></div>
   </dl>
   <Tally played={play.current}/>
-  <Goals chosen={play.current.shift}/>
+  if play.current.duty is :shift(chosen) { <Goals chosen={chosen}/> }
   <p class="caption" role="status">
     if play.followed is some(mover) {
       {words.errand(mover)}

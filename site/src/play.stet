@@ -1,11 +1,12 @@
-// The page's state: the shift that's being played, and the clock that drives it.
+// The page's state: the shift or watch that's being played, and the clock that drives it.
 import ./picture/layout { Point }
 import ./picture/pose { pose_of }
 import ./records
+import ./rules/duty { Duty }
 import ./rules/game { Game }
 import ./rules/keeper
 import ./rules/map { Bridge, City, Pool }
-import ./rules/shift { Shift, ticks_per_second }
+import ./rules/shift { ticks_per_second }
 
 const tick_ms = 1000.0 / F64(ticks_per_second)
 
@@ -49,7 +50,7 @@ task keep_time {
 fn tick() {
   if @phase == :choosing {
     keeper.play_tick(edit @current)
-    if @current.is_over() { begin(Game(@current.shift), :choosing) }
+    if @current.is_over() { begin(Game(@current.duty), :choosing) }
   } else if @phase == :playing {
     tick_shift()
   }
@@ -67,12 +68,12 @@ fn tick_shift() {
 
 fn finish() {
   @phase = :finished
-  records.note(@current.shift, @current.outcome())
+  if @current.duty is :shift(played) { records.note(played, @current.outcome()) }
 }
 
 // It starts some way in, so that the streets are busy from the first frame.
 fn demonstration() -> Game {
-  var shown = Game(:lantern_feast)
+  var shown = Game(:shift(:lantern_feast))
   for _ in 0..12 * ticks_per_second { keeper.play_tick(edit shown) }
 
   shown
@@ -86,7 +87,7 @@ fn begin(take next: Game, next_phase: Phase) {
   @splashes = []
 }
 
-pub fn start(chosen: Shift) { begin(Game(chosen), :playing) }
+pub fn start(chosen: Duty) { begin(Game(chosen), :playing) }
 pub fn leave() { begin(demonstration(), :choosing) }
 
 pub fn toggle_pause() {

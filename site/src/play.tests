@@ -1,5 +1,6 @@
 import test_tabs { BrowserTab, css, open_tab, wait }
 import ./keyboard
+import ./rules/shift { Shift }
 
 with test_tabs
 
@@ -27,7 +28,7 @@ fn make_move(tab: BrowserTab, edit model: Game) {
 
 // Plays a shift on the page, and returns the game that the rules alone make of the same moves.
 fn play_through(tab: BrowserTab, chosen: Shift) -> Game {
-  var model = Game(chosen)
+  var model = Game(:shift(chosen))
   tab.set_frame_rate(4)
   tab.click(chosen.title)
   while not model.is_over() {

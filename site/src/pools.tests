@@ -94,7 +94,7 @@ test "each pool of each city drops its own boat, by its key, its button or its w
   tab.click("Spring Tide")
 
   // The rules run beside the page, to say when a pool has a boat.
-  var model = Game(:spring_tide)
+  var model = Game(:shift(:spring_tide))
   var untried = Pool.all.flat_map(pool => City.all.map(city => (pool, city)))
   while not untried.is_empty() {
     expect not model.is_over()

@@ -7,7 +7,7 @@ import ./rules/shift { ticks_per_second }
 const least_scale = 6
 
 pub view Tally(played: Game) {
-  last_tick = if played.is_over() { played.ticks } else { played.shift.closing_tick() }
+  last_tick = if played.is_over() { played.ticks } else { played.duty.closing_tick() }
 
   <div class="tally">
     <CityTotal city={:above} seconds={played.ledger(:above).total_seconds()}/>

@@ -57,7 +57,7 @@ test "in a crowd, a tap goes to the traveler that it's nearest to" {
   wait(50s)
   tab.press("p")
 
-  var model = Game(:spring_tide), taps = 0
+  var model = Game(:shift(:spring_tide)), taps = 0
   for _ in 0..50 * 20 { model.tick() }
 
   everyone = model.town.travelers
@@ -102,7 +102,7 @@ test "a click on a cart counts, though it turns or passes another during it" {
   tab = open_tab("/")
   tab.set_frame_rate(10)
   tab.click("Market Day")
-  var model = Game(:market_day), clicks = 0, caption = ""
+  var model = Game(:shift(:market_day)), clicks = 0, caption = ""
 
   // With Eel Bridge down, the carts above go round by the quay.
   tab.press("a")

@@ -6,6 +6,7 @@ import ./panel { Stars }
 import ./play
 import ./rules/ledger { Ledger }
 import ./rules/map { City }
+import ./rules/shift { Shift }
 import ./tally { Tally }
 import ./words
 
@@ -17,30 +18,33 @@ pub view Verdict() {
     @is_due = true
   }
 
-  live played = play.current.shift
-  live outcome = play.current.outcome()
-
   if @is_due {
     <dialog.AlertDialog class="verdict" aria-label="The result" on.close={play.leave()}>
-      <hgroup>
-        <p>{@played.title}</p>
-        <Stars count={@outcome.stars(@played)}/>
-        <h2>{words.comparison(@outcome)}</h2>
-        <p class="next-goal">{words.next_goal(@outcome, @played)}</p>
-      </hgroup>
-      <Tally played={play.current}/>
-      <Breakdown/>
-      <footer>
-        <button class="ghost" on.click={play.leave()}>"All shifts"</button>
-        if @outcome.stranded == 0 and @played.next() is some(next) {
-          <button on.click={play.start(@played)}>"Try again"</button>
-          <button class="primary" autofocus on.click={play.start(next)}>"Next shift"</button>
-        } else {
-          <button class="primary" autofocus on.click={play.start(@played)}>"Try again"</button>
-        }
-      </footer>
+      if play.current.duty is :shift(played) { <ShiftResult played={played}/> }
     </dialog.AlertDialog>
   }
+}
+
+view ShiftResult(played: Shift) {
+  live outcome = play.current.outcome()
+
+  <hgroup>
+    <p>{played.title}</p>
+    <Stars count={@outcome.stars(played)}/>
+    <h2>{words.comparison(@outcome)}</h2>
+    <p class="next-goal">{words.next_goal(@outcome, played)}</p>
+  </hgroup>
+  <Tally played={play.current}/>
+  <Breakdown/>
+  <footer>
+    <button class="ghost" on.click={play.leave()}>"All shifts"</button>
+    if @outcome.stranded == 0 and played.next() is some(next) {
+      <button on.click={play.start(:shift(played))}>"Try again"</button>
+      <button class="primary" autofocus on.click={play.start(:shift(next))}>"Next shift"</button>
+    } else {
+      <button class="primary" autofocus on.click={play.start(:shift(played))}>"Try again"</button>
+    }
+  </footer>
 }
 
 data CityRow { city: Text, carts: Text, boats: Text, most: Int }

@@ -7,7 +7,7 @@ with test_tabs
 
 // Times a neglected shift by watching who doesn't move, without the ledgers.
 fn seconds_stood(city: City, modes: [Mode]) -> Int {
-  var watched = Game(:first_light), ticks = 0
+  var watched = Game(:shift(:first_light)), ticks = 0
   while not watched.is_over() {
     watched.tick()
     ticks += watched.town.travelers.count(

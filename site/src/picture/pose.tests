@@ -5,7 +5,7 @@ import ../rules/town { Town }
 import ../rules/traveler { Errand }
 
 test "nobody jumps between one tick and the next, even at a corner or on turning back" {
-  var played = Game(:market_day), expected = Map<Int, Point>()
+  var played = Game(:shift(:market_day)), expected = Map<Int, Point>()
   while not played.is_over() {
     keeper.play_tick(edit played)
     for mover in played.town.travelers {
@@ -20,7 +20,7 @@ test "nobody jumps between one tick and the next, even at a corner or on turning
 }
 
 test "whoever is drawn touching a bridge counts as using it" {
-  var played = Game(:market_day), touches = 0
+  var played = Game(:shift(:market_day)), touches = 0
   while not played.is_over() {
     keeper.play_tick(edit played)
     for mover in played.town.travelers {
@@ -46,7 +46,7 @@ test "whoever is drawn touching a bridge counts as using it" {
 }
 
 test "those who count as waiting are just those who are drawn still until the next tick" {
-  var played = Game(:spring_tide), waits = 0
+  var played = Game(:shift(:spring_tide)), waits = 0
   while not played.is_over() {
     keeper.play_tick(edit played)
     for mover in played.town.travelers {
@@ -80,7 +80,7 @@ test "the head of a queue isn't hidden by the boat that waits to turn in behind 
 
 test "whichever bridges are left raised, nobody in a queue hides another" {
   set_time_limit(2m)
-  var played = Game(:spring_tide)
+  var played = Game(:shift(:spring_tide))
   for bridge in Bridge.all.filter(_ => each(false, true)) { played.tap(bridge) }
   while not played.is_over() { played.tick() }
 

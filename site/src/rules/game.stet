@@ -1,12 +1,13 @@
-// One shift, from the first arrival to the result.
+// One shift or watch, from the first arrival to the result.
+import ./duty { Duty }
 import ./ledger { Ledger }
 import ./map { Bridge, City, Mode }
-import ./shift { Arrival, Shift, raised_at_start, ticks_per_second, timetable }
+import ./shift { Arrival, Shift, raised_at_start, ticks_per_second }
 import ./town { Town, empty_pairs_swing, only_asks, only_drops }
 import ./traveler { goes_on }
 
 pub type Game {
-  pub readonly shift: Shift,
+  pub readonly duty: Duty,
   pub readonly town: Town,
   pub readonly ticks: Int = 0,
   arrivals: List<Arrival>,
@@ -20,16 +21,16 @@ pub type Game {
   claim every method except [tick] {
     @ticks == old @ticks and @above == old @above and @below == old @below
   }
-  claim every method { @shift == old @shift and @arrivals == old @arrivals }
+  claim every method { @duty == old @duty and @arrivals == old @arrivals }
 
-pub fn Game.new(shift: Shift) -> Game {
-  claim result.shift == shift and result.ticks == 0 and result.town.admitted == 0
-  claim result.arrivals == timetable(shift)
+pub fn Game.new(duty: Duty) -> Game {
+  claim result.duty == duty and result.ticks == 0 and result.town.admitted == 0
+  claim result.arrivals == duty.timetable()
   claim every city: City {
     every mode: Mode { result.ledger(city).ticks(mode) == 0 }
   }
 
-  Game { shift, town: Town(raised_at_start), arrivals: timetable(shift) }
+  Game { duty, town: Town(raised_at_start), arrivals: duty.timetable() }
 }
 
 pub fn Game.ledger(self, city: City) -> read Ledger {
@@ -44,14 +45,12 @@ pub fn Game.expected(self) -> Int { @arrivals.size }
 spec fn Game.not_home(self) -> Int { @town.travelers.size + @arrivals.size - @town.admitted }
 
 pub fn Game.is_over(self) -> Bool {
-  claim result == (@not_home() == 0 or @ticks >= @shift.closing_tick())
+  claim result == (@not_home() == 0 or @ticks >= @duty.closing_tick())
 
-  @town.delivered == @expected() or @ticks >= @shift.closing_tick()
+  @town.delivered == @expected() or @ticks >= @duty.closing_tick()
 }
 
-pub fn Game.seconds_left(self) -> Int {
-  (@shift.closing_tick() - @ticks).ceil_div(ticks_per_second)
-}
+pub fn Game.seconds_left(self) -> Int { (@duty.closing_tick() - @ticks).ceil_div(ticks_per_second) }
 
 pub fn Game.tap(edit self, bridge: Bridge) {
   claim only_asks((old self).town, @town, bridge)
@@ -136,8 +135,8 @@ fn Game.admit_those_due(edit self) {
 
 spec fn has_only_admitted(before: Game, after: Game) -> Bool {
   (earlier, all) = (before.town.travelers, after.town.travelers)
-  (after.shift, after.ticks, after.arrivals, after.above, after.below)
-      == (before.shift, before.ticks, before.arrivals, before.above, before.below)
+  (after.duty, after.ticks, after.arrivals, after.above, after.below)
+      == (before.duty, before.ticks, before.arrivals, before.above, before.below)
     and after.town.delivered == before.town.delivered
     and (every bridge: Bridge { after.town.pair(bridge) == before.town.pair(bridge) })
     and earlier.size <= all.size
@@ -153,7 +152,7 @@ spec fn has_only_admitted(before: Game, after: Game) -> Bool {
     }
 }
 
-// How a shift went. `above` and `below` are the seconds that each city waited.
+// How a shift or a watch went. `above` and `below` are the seconds that each city waited.
 pub data Outcome { above: Int, below: Int, stranded: Int }
 
 spec fn Game.ticks_waited(self, city: City) -> Int {

@@ -1,11 +1,12 @@
 import ./map { Place }
 import ./traveler { Errand }
+import ./watch
 
 fn journey(city: City, origin: Place, destination: Place) -> Arrival {
   Arrival { tick: 0, city, errand: Errand { cargo: :ink, origin, destination } }
 }
 
-fn game_of(take arrivals: List<Arrival>) -> Game { Game { ..Game(:first_light), arrivals } }
+fn game_of(take arrivals: List<Arrival>) -> Game { Game { ..Game(:shift(:first_light)), arrivals } }
 
 fn run(edit game: Game, ticks: Int) {
   for _ in 0..ticks { game.tick() }
@@ -70,7 +71,7 @@ test "a shift ends as soon as everyone is home" {
 }
 
 test "a keeper who does nothing strands people at the bell, and gets no star" {
-  var game = Game(:first_light)
+  var game = Game(:shift(:first_light))
   run(edit game, 5000)
   expect game.ticks == 90 * 20 and game.seconds_left() == 0
   expect game.outcome().stranded > 0 and game.outcome().stars(:first_light) == 0
@@ -82,4 +83,10 @@ test "stars go by the city that waited longer" (shift: Shift) {
   expect Outcome { above: shift.good, below: 0, stranded: 0 }.stars(shift) == 2
   expect Outcome { above: shift.good + 1, below: 0, stranded: 0 }.stars(shift) == 1
   expect Outcome { above: 0, below: 0, stranded: 1 }.stars(shift) == 0
+}
+
+test "a watch starts as a shift does, with its own traffic and its own bell" {
+  game = Game(:watch(7))
+  expect game.arrivals == watch.timetable(7) and game.seconds_left() == 345
+  expect game.town == Game(:shift(:market_day)).town
 }

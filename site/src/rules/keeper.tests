@@ -4,14 +4,14 @@ import ./traveler { Errand }
 
 test "three stars can be won in every shift, at a move every second and a half" {
   shift = each(Shift.all)
-  var game = Game(shift)
+  var game = Game(:shift(shift))
   while not game.is_over() { play_tick(edit game) }
 
   expect game.outcome().stars(shift) == 3
 }
 
 test "a keeper who dozes, and keeps a city waiting over 31 seconds, misses a target of 30" {
-  var game = Game(:first_light)
+  var game = Game(:shift(:first_light))
   while not game.is_over() {
     if 500 <= game.ticks < 580 { game.tick() } else { play_tick(edit game) }
   }
@@ -43,7 +43,7 @@ test "each shift keeps its traffic, and the result that the keeper gets in it" {
   )
   expect checksum_of(timetable(shift)) == checksum
 
-  var game = Game(shift)
+  var game = Game(:shift(shift))
   while not game.is_over() { play_tick(edit game) }
 
   expect game.outcome() == Outcome { above, below, stranded: 0 }
