@@ -2,14 +2,19 @@
 import ./duty { Duty }
 import ./ledger { Ledger }
 import ./map { Bridge, City, Mode }
+import ./orders { Orders, Status, keeps_time }
 import ./shift { Arrival, Shift, raised_at_start, ticks_per_second }
 import ./town { Town, empty_pairs_swing, only_asks, only_drops }
 import ./traveler { goes_on }
+
+// How long beforehand a rush order is announced.
+const notice_ticks = 5 * ticks_per_second
 
 pub type Game {
   pub readonly duty: Duty,
   pub readonly town: Town,
   pub readonly ticks: Int = 0,
+  pub readonly orders: Orders,
   arrivals: List<Arrival>,
   above: Ledger = Ledger(:above),
   below: Ledger = Ledger(:below),
@@ -21,16 +26,32 @@ pub type Game {
   claim every method except [tick] {
     @ticks == old @ticks and @above == old @above and @below == old @below
   }
+  // An order's time never goes back up, and once it has been counted it's never counted again. A
+  // tap or a drop leaves it as it is.
+  claim @orders.statuses.size == @arrivals.size
+  claim every id, status in @orders.statuses { (status != :ordinary) == @arrivals[id].is_rush }
+  claim every method {
+    every id, was in (old @orders).statuses { is_no_fresher(was, @orders.statuses[id]) }
+  }
+  claim every method except [tick] { @orders == old @orders }
   claim every method { @duty == old @duty and @arrivals == old @arrivals }
+
+spec fn is_no_fresher(was: Status, now: Status) -> Bool {
+  match was {
+    :fresh(left) => if now is :fresh(later) { later <= left }
+    else => now == was
+  }
+}
 
 pub fn Game.new(duty: Duty) -> Game {
   claim result.duty == duty and result.ticks == 0 and result.town.admitted == 0
-  claim result.arrivals == duty.timetable()
+  claim result.arrivals == duty.timetable() and result.orders == Orders(result.arrivals)
   claim every city: City {
     every mode: Mode { result.ledger(city).ticks(mode) == 0 }
   }
 
-  Game { duty, town: Town(raised_at_start), arrivals: duty.timetable() }
+  arrivals = duty.timetable()
+  Game { duty, town: Town(raised_at_start), orders: Orders(arrivals), arrivals }
 }
 
 pub fn Game.ledger(self, city: City) -> read Ledger {
@@ -51,6 +72,26 @@ pub fn Game.is_over(self) -> Bool {
 }
 
 pub fn Game.seconds_left(self) -> Int { (@duty.closing_tick() - @ticks).ceil_div(ticks_per_second) }
+
+// The rush order that's about to set out, if there is one.
+pub fn Game.announced(self) -> Arrival? {
+  @arrivals[@town.admitted..].first_where(it => it.is_rush and it.tick - @ticks <= notice_ticks)
+}
+
+// The id of the fresh order on the way that has the least left, and the earliest in a tie.
+pub fn Game.most_urgent(self) -> Int? {
+  claim (result is none) == every it in @town.travelers { @orders.ticks_left(it.id) is none }
+  claim if result is some(id) {
+    @town.is_on_the_way(id)
+      and @orders.ticks_left(id) is some(least)
+      and every it in @town.travelers {
+        if @orders.ticks_left(it.id) is some(left) { (least, id) <= (left, it.id) }
+      }
+  }
+
+  fresh = @town.travelers.filter_map(it => @orders.ticks_left(it.id).map(left => (left, it.id)))
+  fresh.min().map(((_, id)) => id)
+}
 
 pub fn Game.tap(edit self, bridge: Bridge) {
   claim only_asks((old self).town, @town, bridge)
@@ -97,6 +138,8 @@ pub fn Game.tick(edit self) {
     }
   }
 
+  claim (old self).is_over() or keeps_time(old @orders, @orders, @town)
+
   if @is_over() { return }
   @admit_those_due()
   prove every id in before.admitted..@town.admitted {
@@ -107,6 +150,7 @@ pub fn Game.tick(edit self) {
   @town.tick()
   @above.record(@town.travelers, @ticks)
   @below.record(@town.travelers, @ticks)
+  @orders.record(@town)
   @ticks += 1
 }
 
@@ -137,6 +181,7 @@ spec fn has_only_admitted(before: Game, after: Game) -> Bool {
   (earlier, all) = (before.town.travelers, after.town.travelers)
   (after.duty, after.ticks, after.arrivals, after.above, after.below)
       == (before.duty, before.ticks, before.arrivals, before.above, before.below)
+    and after.orders == before.orders
     and after.town.delivered == before.town.delivered
     and (every bridge: Bridge { after.town.pair(bridge) == before.town.pair(bridge) })
     and earlier.size <= all.size

@@ -1,4 +1,5 @@
 import ./map { Place }
+import ./pair
 import ./traveler { Errand }
 import ./watch
 
@@ -6,7 +7,9 @@ fn journey(city: City, origin: Place, destination: Place) -> Arrival {
   Arrival { tick: 0, city, errand: Errand { cargo: :ink, origin, destination } }
 }
 
-fn game_of(take arrivals: List<Arrival>) -> Game { Game { ..Game(:shift(:first_light)), arrivals } }
+fn game_of(take arrivals: List<Arrival>, duty: Duty = :shift(:first_light)) -> Game {
+  Game { ..Game(duty), orders: Orders(arrivals), arrivals }
+}
 
 fn run(edit game: Game, ticks: Int) {
   for _ in 0..ticks { game.tick() }
@@ -89,4 +92,101 @@ test "a watch starts as a shift does, with its own traffic and its own bell" {
   game = Game(:watch(7))
   expect game.arrivals == watch.timetable(7) and game.seconds_left() == 345
   expect game.town == Game(:shift(:market_day)).town
+}
+
+fn order(city: City, origin: Place, destination: Place, tick: Int = 0) -> Arrival {
+  Arrival { ..journey(city, origin, destination), tick, is_rush: true }
+}
+
+fn watch_of(take arrivals: List<Arrival>) -> Game { game_of(arrivals, duty: :watch(1)) }
+
+// Runs until the only traveler has stood so many ticks at a bridge, and has it open just then.
+fn hold_at(edit game: Game, bridge: Bridge, ticks: Int) {
+  while not game.town.travelers.any(it => it.is_waiting()) { game.tick() }
+
+  run(edit game, ticks - pair.swing_ticks)
+  game.tap(bridge)
+  run(edit game, pair.swing_ticks)
+  expect game.town.travelers[0].is_moving()
+}
+
+test "an order is fresh through 3 s of waiting in all, and spoils at any more" {
+  (second_wait, score, spoiled) = each((40, 1, 0), (41, 0, 1))
+  var game = watch_of([order(:above, :glasshouse, :east_sea)])
+  hold_at(edit game, :glass, 20)
+  run(edit game, 30)
+  expect game.orders.ticks_left(0) == 40
+
+  hold_at(edit game, :salt, second_wait)
+  expect game.orders.score() == 0 and game.orders.spoiled() == spoiled
+
+  run(edit game, 1000)
+  expect game.town.delivered == 1
+  expect game.orders.score() == score and game.orders.spoiled() == spoiled
+  expect game.ledger(:above).ticks(:boat) == 20 + second_wait
+}
+
+test "a dropped order keeps what it has left, and its waiting stays with the city where it stood" {
+  var game = watch_of([order(:above, :clock_tower, :west_sea)])
+  while not game.town.travelers.any(it => it.ticks_stood == 40) { game.tick() }
+
+  expect game.town.first_in_pool(:basin, :above) == 0 and game.drop_boat(0)
+  expect game.town.travelers.map(it => (it.city, it.errand.cargo, it.errand.destination))
+    == [(:below, :ink, :west_sea)]
+  expect game.orders.ticks_left(0) == 20
+  expect game.outcome() == Outcome { above: 2, below: 0, stranded: 1 }
+
+  expect game.drop_boat(0) and game.orders.ticks_left(0) == 20
+  run(edit game, 20)
+  expect game.orders.ticks_left(0) == 0
+  game.tick()
+  expect game.orders.spoiled() == 1
+}
+
+test "an order has no right of way, and spoils in a queue that's out of sight" {
+  var arrivals = List.filled(2, journey(:above, :glasshouse, :east_sea))
+  arrivals.push(order(:above, :glasshouse, :east_sea, tick: 100))
+  var game = watch_of(arrivals)
+  run(edit game, 100 + 60)
+  expect game.orders.ticks_left(2) == 0 and not game.town.travelers[2].has_set_out()
+  game.tick()
+  expect game.orders.statuses == [:ordinary, :ordinary, :spoiled]
+}
+
+test "an order is announced for the five seconds before it sets out" (number: watch.WatchNumber) {
+  var game = Game(:watch(number))
+  for city in City.all {
+    run(edit game, 99)
+    expect game.announced() is none
+    game.tick()
+    next = game.announced() else panic("one is due in five seconds")
+    run(edit game, 100)
+    expect next.city == city and game.announced() == next
+
+    var later = copy game
+    later.tick()
+    expect later.announced() is none
+    expect later.town.travelers.any(
+      it => later.orders.ticks_left(it.id) is not none
+        and (it.errand, it.city, it.tile) == (next.errand, city, next.errand.origin.tile)
+    )
+  }
+}
+
+test "the most urgent order is the fresh one with the least left, and the earliest in a tie" {
+  var game = watch_of([
+    journey(:below, :windmill, :west_sea),
+    order(:above, :west_sea, :east_sea, tick: 10),
+    order(:above, :glasshouse, :east_sea, tick: 20),
+  ])
+  run(edit game, 10)
+  expect game.most_urgent() is none
+  run(edit game, 20)
+  expect game.orders.statuses[1..] == [:fresh(60), :fresh(60)] and game.most_urgent() == 1
+  run(edit game, 44)
+  expect game.orders.statuses[1..] == [:fresh(60), :fresh(30)] and game.most_urgent() == 2
+  run(edit game, 31)
+  expect game.orders.spoiled() == 1 and game.most_urgent() == 1
+  run(edit game, 300)
+  expect game.orders.score() == 1 and game.most_urgent() is none
 }
