@@ -6,6 +6,7 @@ import ./orders { Orders, Status, keeps_time }
 import ./shift { Arrival, Shift, raised_at_start, ticks_per_second }
 import ./town { Town, empty_pairs_swing, only_asks, only_drops }
 import ./traveler { goes_on }
+import ./watch { spoiled_limit, waiting_limit }
 
 // How long beforehand a rush order is announced.
 const notice_ticks = 5 * ticks_per_second
@@ -65,10 +66,37 @@ pub fn Game.expected(self) -> Int { @arrivals.size }
 // Those who are on their way, and those who have yet to set out.
 spec fn Game.not_home(self) -> Int { @town.travelers.size + @arrivals.size - @town.admitted }
 
-pub fn Game.is_over(self) -> Bool {
-  claim result == (@not_home() == 0 or @ticks >= @duty.closing_tick())
+// Why a game ends. If several happen together, the first of these is the reason.
+pub type Ending = spoiled | jammed | everyone_home | bell
 
-  @town.delivered == @expected() or @ticks >= @duty.closing_tick()
+spec fn Game.has_reached(self, ending: Ending) -> Bool {
+  match ending {
+    :spoiled => @duty is :watch(_) and @orders.spoiled() >= 3
+    :jammed => @duty is :watch(_) and any city: City { @ledger(city).standing >= 12 }
+    :everyone_home => @not_home() == 0
+    :bell => @ticks >= @duty.closing_tick()
+  }
+}
+
+pub fn Game.ending(self) -> Ending? {
+  claim if result is some(reason) { @has_reached(reason) }
+  claim every other: Ending {
+    if @has_reached(other) { result is some(reason) and Int(reason) <= Int(other) }
+  }
+
+  if @duty is :watch(_) {
+    if @orders.spoiled() >= spoiled_limit { return :spoiled }
+    if max(@above.standing, @below.standing) >= waiting_limit { return :jammed }
+  }
+
+  if @town.delivered == @expected() { return :everyone_home }
+  if @ticks >= @duty.closing_tick() { :bell } else { none }
+}
+
+pub fn Game.is_over(self) -> Bool {
+  claim result == any ending: Ending { @has_reached(ending) }
+
+  @ending() is not none
 }
 
 pub fn Game.seconds_left(self) -> Int { (@duty.closing_tick() - @ticks).ceil_div(ticks_per_second) }
@@ -136,6 +164,10 @@ pub fn Game.tick(edit self) {
       @ledger(city).ticks(mode) - (old self).ledger(city).ticks(mode)
         == @town.travelers.count(it => it.city == city and it.mode() == mode and it.ticks_left == 0)
     }
+  }
+
+  claim (old self).is_over() or every city: City {
+    @ledger(city).standing == @town.travelers.count(it => it.city == city and it.ticks_left == 0)
   }
 
   claim (old self).is_over() or keeps_time(old @orders, @orders, @town)

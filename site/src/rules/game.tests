@@ -190,3 +190,60 @@ test "the most urgent order is the fresh one with the least left, and the earlie
   run(edit game, 300)
   expect game.orders.score() == 1 and game.most_urgent() is none
 }
+
+// Boats that will queue at a shut bridge in that city, and mostly out of sight.
+fn jam(city: City, count: Int, tick: Int = 0) -> List<Arrival> {
+  origin = if city == :above { Place.glasshouse } else { Place.windmill }
+  List.filled(count, Arrival { ..journey(city, origin, :west_sea), tick })
+}
+
+fn two_spoiled() -> List<Arrival> { List.filled(2, order(:above, :glasshouse, :east_sea)) }
+
+test "a third spoiled order outranks a twelfth who's waiting, and the last delivery counts" {
+  // A cart takes 65 ticks from the market, and an order that never moves spoils in 61.
+  var game = watch_of(
+    two_spoiled()
+      + jam(:below, 11)
+      + [10, 30, 50, 70, 200 - 65].map(tick => order(:below, :market, :guildhall, tick: tick))
+      + [order(:above, :glasshouse, :east_sea, tick: 200 - 61)]
+      + jam(:below, 1, tick: 199)
+  )
+  run(edit game, 199)
+  expect game.ending() is none and game.orders.score() == 4 and game.orders.spoiled() == 2
+  expect game.ledger(:below).longest_queue() == 11
+
+  run(edit game, 100)
+  expect game.ending() == :spoiled and game.ticks == 200
+  expect game.orders.score() == 5 and game.orders.spoiled() == 3
+  expect game.ledger(:below).longest_queue() == 12
+}
+
+test "with eleven waiting in each city and two spoiled, a watch goes on until a twelfth waits" {
+  city = each(City.all)
+  var game = watch_of(two_spoiled() + jam(:above, 9) + jam(:below, 11) + jam(city, 1, tick: 300))
+  run(edit game, 300)
+  expect City.all.map(it => game.ledger(it).standing) == [11, 11] and game.orders.spoiled() == 2
+  expect game.ending() is none
+
+  run(edit game, 100)
+  expect game.ending() == :jammed and game.ticks == 301
+}
+
+test "at a watch's bell, a twelfth who's waiting or the last one home is the reason" {
+  bell = 345 * 20
+  (arrivals, reason) = each(
+    (jam(:below, 11, tick: bell - 99) + jam(:below, 1, tick: bell - 1), Ending.jammed),
+    ([order(:below, :market, :guildhall, tick: bell - 65)].list(), Ending.everyone_home),
+    ([order(:below, :market, :guildhall, tick: bell - 64)].list(), Ending.bell),
+  )
+  var game = watch_of(arrivals)
+  run(edit game, bell + 100)
+  expect game.ending() == reason and game.ticks == bell and game.orders.spoiled() == 0
+  expect game.orders.score() == if reason == :everyone_home { 1 } else { 0 }
+}
+
+test "no queue ends a shift" {
+  var game = game_of(jam(:below, 15))
+  run(edit game, 5000)
+  expect game.ending() == :bell and game.ledger(:below).standing == 15
+}

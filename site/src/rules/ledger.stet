@@ -9,6 +9,9 @@ pub type Ledger {
   cart_ticks: Size = 0,
   boat_ticks: Size = 0,
 
+  // How many stood still in the latest tick.
+  pub readonly standing: Int = 0,
+
   // The most travelers that were standing at once, in each second so far.
   pub readonly queues: List<Int> = [],
 }
@@ -37,6 +40,7 @@ pub fn Ledger.longest_queue(self) -> Int { @queues.max() else 0 }
 
 pub fn Ledger.record(edit self, travelers: [Traveler], tick: Int) {
   claim @city == old @city
+  claim @standing == travelers.count(it => it.city == @city and it.is_waiting())
   claim every mode: Mode {
     @ticks(mode) - (old self).ticks(mode)
       == travelers.count(it => it.city == @city and it.mode() == mode and it.is_waiting())
@@ -46,10 +50,11 @@ pub fn Ledger.record(edit self, travelers: [Traveler], tick: Int) {
   boats = count_waiting(travelers, @city, :boat)
   @cart_ticks += carts
   @boat_ticks += boats
+  @standing = carts + boats
 
   second = tick / ticks_per_second
   if second == @queues.size { @queues.push(0) }
-  @queues[second] = max(@queues[second], carts + boats)
+  @queues[second] = max(@queues[second], @standing)
 }
 
 fn count_waiting(travelers: [Traveler], city: City, mode: Mode) -> Int {

@@ -21,6 +21,10 @@ const ticks_between_orders = 10 * ticks_per_second
 
 pub const closing_tick = traffic_ticks + grace_seconds * ticks_per_second
 
+// A watch ends when so many orders have spoiled, or so many are waiting at once in one city.
+pub const spoiled_limit = 3
+pub const waiting_limit = 12
+
 // Everyone who sets out during a watch, in order of time.
 pub fn timetable(number: WatchNumber) -> List<Arrival> {
   var rng = random.new(number)
