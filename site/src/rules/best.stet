@@ -1,7 +1,8 @@
-// The player's best result in each shift.
+// The player's best result in each shift, and best watch.
 import json { Json }
 import ./game { Outcome }
 import ./shift { Shift }
+import ./watch { WatchNumber }
 
 // By the name of each shift that has been won, the least that the slower city has waited.
 pub type Records { seconds: Map<Text, Int> = Map() }
@@ -38,4 +39,39 @@ pub fn Records.add(edit self, played: Shift, outcome: Outcome) {
   if outcome.stranded > 0 { return }
   seconds = outcome.longer_wait()
   @seconds[played.name] = min(seconds, @seconds.get(played.name) else seconds)
+}
+
+// `seconds` is how long the slower city waited.
+pub data WatchRecord { number: WatchNumber, score: Int, seconds: Int }
+pub WatchRecord is Json
+
+pub type BestWatch { pub readonly record: WatchRecord? = none }
+pub BestWatch is Json
+
+pub fn BestWatch.new() -> BestWatch {
+  claim result.record is none
+
+  BestWatch {}
+}
+
+pub fn BestWatch.add(edit self, number: WatchNumber, score: Int, outcome: Outcome) {
+  spec slower = max(outcome.above, outcome.below)
+  spec is_better = score > 0
+    and if old @record is some(held) {
+      score > held.score or (score == held.score and slower < held.seconds)
+    }
+
+  claim if is_better {
+    @record == WatchRecord { number, score, seconds: slower }
+  } else {
+    @record == old @record
+  }
+
+  // A record is never lost, and its score never falls.
+  claim if old @record is some(held) { @record is some(now) and now.score >= held.score }
+
+  if score <= 0 { return }
+  seconds = outcome.longer_wait()
+  if @record is some(held) and (score, held.seconds) <= (held.score, seconds) { return }
+  @record = WatchRecord { number, score, seconds }
 }
