@@ -18,6 +18,7 @@
   --quiet: #b4b9d9;
   --day: #f7c35c;
   --night: #a9b4ff;
+  --rush: #7dffb2;
 }
 
 

@@ -10,6 +10,15 @@ pub fn start() -> BrowserTab {
   tab
 }
 
+// Opens the page at the start of a watch, with a frame for every five ticks.
+pub fn start_watch(number: Int) -> BrowserTab {
+  tab = open_tab("/")
+  tab.set_frame_rate(4)
+  tab.type("Watch number", "{number}")
+  tab.click("Start the watch")
+  tab
+}
+
 // The state of a bridge above, and then of its reflection.
 pub fn states(tab: BrowserTab, bridge: Str) -> List<Text> {
   ["above", "below"].map(

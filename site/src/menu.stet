@@ -1,10 +1,11 @@
-// How to play, and the shifts to choose from.
+// How to play, and the shifts and watches to choose from.
 import icons { Icon }
 import ./panel { Stars }
 import ./play
 import ./records
 import ./rules/map { City }
 import ./rules/shift { Shift, summary }
+import ./rules/watch
 
 pub view Menu() {
   <p class="lede">
@@ -29,6 +30,37 @@ pub view Menu() {
   <div class="shifts">
     for choice in Shift.all { <ShiftButton choice={choice}/> }
   </div>
+  <WatchForm/>
+}
+
+view WatchForm() {
+  var typed = "{play.latest_watch}"
+  var is_refused = false
+
+  fn start() {
+    number = watch.read_number(@typed)
+    @is_refused = number is none
+    if number is some(chosen) { play.start(:watch(chosen)) }
+  }
+
+  <form class="watch" aria-label="The Long Watch" on.submit={start()}>
+    <b>"The Long Watch"</b>
+    <small>"Get rush orders home fresh. Each spoils if it waits over 3 s."</small>
+    <label>
+      "Watch number"
+      <input
+        inputmode="numeric"
+        autocomplete="off"
+        aria-invalid={@is_refused}
+        value={edit @typed}
+        on.input={@is_refused = false}
+      />
+    </label>
+    <button aria-label="Start the watch">"Start"</button>
+    if @is_refused {
+      <p class="danger" role="alert">"Choose a whole number from 1 to {watch.last_number}."</p>
+    }
+  </form>
 }
 
 view ShiftButton(choice: Shift) {

@@ -75,3 +75,46 @@ test "a shift can be left for the menu" {
   tab.click("All shifts")
   expect tab.is_visible("Choose a shift")
 }
+
+test "the Long Watch is offered at number 1, and then at the number last played" {
+  tab = open_tab("/")
+  expect tab.value("Watch number") == "1"
+  tab.type("Watch number", "9999")
+  tab.press_in("Watch number", "enter")
+  expect tab.texts(css("h2")) == ["Long Watch 9999"]
+  expect tab.texts(css(".progress dd")) == ["5:45", "0 of 280"]
+  expect tab.count(css(".stars")) == 0
+
+  tab.press("p")
+  tab.click("Start over")
+  expect tab.texts(css("h2")) == ["Long Watch 9999"]
+  tab.press("p")
+  tab.click("All shifts")
+  expect tab.value("Watch number") == "9999"
+}
+
+test "anything but a number from 1 to 9999 starts nothing, and the page says what's allowed" {
+  tab = open_tab("/")
+  tab.type("Watch number", each("0", "10000", "2.5", "abc", ""))
+  tab.click("Start the watch")
+  expect tab.is_visible("Choose a shift")
+  expect tab.texts(css(".watch [role=alert]")) == ["Choose a whole number from 1 to 9999."]
+
+  tab.type("Watch number", "2")
+  expect tab.count(css(".watch [role=alert]")) == 0
+}
+
+test "typing a watch's number works no pool and no bridge" {
+  tab = open_tab("/")
+  before = states(tab, "Mill")
+  tab.type("Watch number", "")
+  for key in ["1", "2", "3", "q"] { tab.press_in("Watch number", key) }
+
+  expect tab.value("Watch number") == "123q"
+  expect tab.count(css(".splash")) == 0 and states(tab, "Mill") == before
+
+  // The same keys do work outside the field.
+  for key in ["1", "q"] { tab.press_in("Start the watch", key) }
+
+  expect tab.count(css(".splash")) > 0 and states(tab, "Mill") != before
+}

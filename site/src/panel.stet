@@ -2,7 +2,9 @@
 import icons { Icon }
 import ./levers { Levers }
 import ./play
+import ./rules/map { City }
 import ./rules/shift { Shift }
+import ./rules/watch { spoiled_limit, waiting_limit }
 import ./tally { Tally }
 import ./words
 
@@ -23,7 +25,13 @@ pub view Panel() {
     <div><dt>"Home"</dt><dd>"{play.current.town.delivered} of {play.current.expected()}"</dd></div>
   </dl>
   <Tally played={play.current}/>
-  if play.current.duty is :shift(chosen) { <Goals chosen={chosen}/> }
+  match play.current.duty {
+    :shift(chosen) => <Goals chosen={chosen}/>
+    :watch(_) => {
+      <WatchCounts/>
+      <Announcement/>
+    }
+  }
   <p class="caption" role="status">
     if play.followed is some(mover) {
       {words.errand(mover)}
@@ -32,6 +40,33 @@ pub view Panel() {
     }
   </p>
   <Levers/>
+}
+
+view WatchCounts() {
+  <dl class="counts">
+    <div><dt>"Home fresh"</dt><dd>"{play.current.orders.score()}"</dd></div>
+    <Limit title="Spoiled" count={play.current.orders.spoiled()} limit={spoiled_limit}/>
+    for city in City.all {
+      <Limit
+        title="Waiting in {city.title}"
+        count={play.current.ledger(city).standing}
+        limit={waiting_limit}
+      />
+    }
+  </dl>
+}
+
+// A count that ends the watch at `limit`. It stands out from two thirds of the way there.
+view Limit(title: Str, count: Int, limit: Int) {
+  <div class.near={3 * count >= 2 * limit}><dt>{title}</dt><dd>"{count} of {limit}"</dd></div>
+}
+
+view Announcement() {
+  live next = play.current.announced()
+
+  <p class="announcement" class.due={@next is not none} role="status">
+    if @next is some(order) { {words.announcement(order)} }
+  </p>
 }
 
 view Goals(chosen: Shift) {

@@ -1,5 +1,5 @@
 import test_tabs { css, wait }
-import ./helpers { start }
+import ./helpers { start, start_watch }
 
 with test_tabs
 
@@ -26,4 +26,36 @@ test "the advice follows what's happening" {
   expect tab.has_text(css(".caption"), "A boat is waiting in still water.")
   tab.click("Salt Bridge above")
   expect tab.has_text(css(".caption"), "That pair is in use.")
+}
+
+test "an order is announced in words five seconds ahead, and a pause leaves that as it is" {
+  tab = start_watch(7)
+  wait(4s)
+  expect tab.texts(css(".announcement")) == [""]
+  wait(2s)
+  first = "Rush order in Solena: a boat of lemons, from the clock tower to the windmill."
+  expect tab.texts(css(".announcement")) == [first]
+
+  tab.press("p")
+  wait(1m)
+  expect tab.texts(css(".announcement")) == [first]
+  tab.press("p")
+  wait(5s)
+  expect tab.texts(css(".announcement")) == [""]
+  wait(5s)
+  expect tab.texts(css(".announcement"))
+    == ["Rush order in Anelos: a cart of lanterns, from the east quay to the orchards."]
+}
+
+test "a watch's desk counts the fresh and the spoiled, and how near each city is to twelve" {
+  set_time_limit(2m)
+  tab = start_watch(1)
+  expect tab.texts(css(".counts dt"))
+    == ["Home fresh", "Spoiled", "Waiting in Solena", "Waiting in Anelos"]
+  wait(18s)
+  expect tab.texts(css(".counts dd")) == ["0", "1 of 3", "4 of 12", "2 of 12"]
+  expect tab.count(css(".counts .near")) == 0
+  wait(42s)
+  expect tab.texts(css(".counts dd")) == ["3", "2 of 3", "9 of 12", "11 of 12"]
+  expect tab.count(css(".counts .near")) == 3
 }

@@ -7,6 +7,7 @@ import ./rules/game { Game }
 import ./rules/keeper
 import ./rules/map { Bridge, City, Pool }
 import ./rules/shift { ticks_per_second }
+import ./rules/watch { WatchNumber }
 
 const tick_ms = 1000.0 / F64(ticks_per_second)
 
@@ -18,6 +19,7 @@ pub type Phase = choosing | playing | paused | finished
 
 pub var phase = Phase.choosing
 pub var current = demonstration()
+pub var latest_watch: WatchNumber = 1
 live is_running = @phase == :choosing or @phase == :playing
 
 // How far the clock is from one tick to the next, from 0 to 1, so that movement is drawn smoothly.
@@ -87,7 +89,11 @@ fn begin(take next: Game, next_phase: Phase) {
   @splashes = []
 }
 
-pub fn start(chosen: Duty) { begin(Game(chosen), :playing) }
+pub fn start(chosen: Duty) {
+  if chosen is :watch(number) { @latest_watch = number }
+  begin(Game(chosen), :playing)
+}
+
 pub fn leave() { begin(demonstration(), :choosing) }
 
 pub fn toggle_pause() {

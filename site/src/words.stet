@@ -1,7 +1,7 @@
 // What the page says about the game.
 import ./rules/game { Outcome }
 import ./rules/map { Bridge, City }
-import ./rules/shift { Shift }
+import ./rules/shift { Arrival, Shift }
 import ./rules/town { Town }
 import ./rules/traveler { Traveler }
 
@@ -15,6 +15,12 @@ pub fn bridge_state(scene: Town, bridge: Bridge, city: City) -> Str {
 pub fn errand(mover: Traveler) -> Text {
   "A {mover.mode().name} of {mover.errand.cargo.name} in {mover.city.title}, "
     + "bound for {mover.errand.destination.title}."
+}
+
+pub fn announcement(order: Arrival) -> Text {
+  (origin, destination) = (order.errand.origin, order.errand.destination)
+  "Rush order in {order.city.title}: a {origin.mode.name} of {order.errand.cargo.name}, "
+    + "from {origin.title} to {destination.title}."
 }
 
 // A hint that suits what's happening now.

@@ -22,6 +22,17 @@
 /* It keeps its height as its words change, so that nothing below it moves. */
 .caption { min-height: 2lh; font-size: 0.9rem; }
 
+.counts { display: grid; grid-template-columns: repeat(4, auto); gap: 0.25rem; }
+.counts div { display: grid; align-content: space-between; padding: 0.2rem 0.35rem; border-radius: 8px; background: var(--well); text-align: center; }
+.counts dt { color: var(--quiet); font-size: 0.72rem; line-height: 1.2; }
+.counts dd { font-weight: 600; white-space: nowrap; }
+.counts .near { background: #cf2b36; --quiet: #fff; }
+
+/* Like the caption, it keeps its height. */
+.announcement { display: grid; align-items: center; min-height: calc(2lh + 0.4rem); padding: 0.2rem 0.5rem; border-radius: 8px; background: var(--well); font-size: 0.82rem; line-height: 1.25; }
+.announcement.due { background: var(--rush); color: var(--ink); }
+.announcement:not(.due)::before { content: "Rush orders are announced here." / ""; color: var(--quiet); }
+
 .goals { display: grid; gap: 0.15rem; padding: 0; list-style: none; color: var(--quiet); font-size: 0.85rem; }
 .goals li { display: flex; align-items: center; gap: 0.6rem; margin: 0; }
 .stars { display: inline-flex; color: #ffffff40; }

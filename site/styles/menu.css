@@ -10,9 +10,15 @@
 .shifts { display: grid; gap: 0.4rem; }
 .shifts button { position: relative; display: grid; justify-content: start; gap: 0; padding: 0.5rem 0.8rem; border: 1px solid var(--rule); border-radius: 10px; background: var(--well); text-align: start; }
 .shifts button:hover { border-color: var(--day); }
-.shifts b { font: 1.15rem var(--font-heading); }
-.shifts small { color: var(--quiet); }
+:is(.shifts, .watch) b { font: 1.15rem var(--font-heading); }
+:is(.shifts, .watch) small { color: var(--quiet); }
 .best { position: absolute; top: 0.6rem; right: 0.7rem; display: flex; align-items: center; gap: 0.4rem; }
+
+.watch { position: relative; display: grid; grid-template-columns: 1fr auto; gap: 0.2rem 0.5rem; padding: 0.5rem 0.8rem 0.6rem; border: 1px solid var(--rush); border-radius: 10px; background: var(--well); }
+.watch > :is(b, small, p) { grid-column: 1 / -1; }
+.watch label { display: flex; align-items: center; gap: 0.5rem; white-space: nowrap; }
+.watch input { min-width: 0; }
+.watch p { font-size: 0.85rem; }
 
 .banner { position: absolute; top: 50%; left: 50%; translate: -50% -50%; display: flex; gap: 0.4rem; width: max-content; padding: 0.4rem; border-radius: 2rem; background: #10132bb0; }
 .banner button { min-height: 2.6rem; padding-inline: 1.1rem; border-radius: 2rem; font-size: 1rem; }
