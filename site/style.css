@@ -54,6 +54,7 @@ h1 span { color: var(--night); font-style: italic; }
 @media (max-width: 40rem) {
   .stage { width: min(100%, (100dvh - 3rem) * 1100 / 856 / 1.18); justify-self: center; }
   .stage > svg { width: 118%; max-width: none; margin-left: -9%; }
-  .queue > * { scale: 1.35; }
+  .queue > *, .rush .tag { scale: 1.35; }
+  .rush { --edge: 138px; }
   .banner button { padding-inline: 0.8rem; font-size: 0.9rem; }
 }

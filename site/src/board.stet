@@ -7,6 +7,7 @@ import ./picture/scenery { Scenery }
 import ./play
 import ./pools { PoolButton, Splashes }
 import ./rules/map { Bridge, City, Pool }
+import ./rush { RushOrders }
 import ./traffic { FollowedRoute, QueueBadge, Traffic }
 import ./words
 
@@ -36,6 +37,7 @@ pub view Board(children: view()) {
         if play.phase != :choosing { <KeyHints city={city}/> }
         for bridge in Bridge.all { <QueueBadge bridge={bridge} city={city}/> }
       }
+      <RushOrders/>
     </svg>
     children()
   </div>

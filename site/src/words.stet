@@ -1,7 +1,7 @@
 // What the page says about the game.
 import ./rules/game { Outcome }
 import ./rules/map { Bridge, City }
-import ./rules/shift { Arrival, Shift }
+import ./rules/shift { Arrival, Shift, ticks_per_second }
 import ./rules/town { Town }
 import ./rules/traveler { Traveler }
 
@@ -35,6 +35,11 @@ pub fn advice(scene: Town) -> Str {
 }
 
 pub fn clock(seconds: Int) -> Text { "{seconds / 60}:{(seconds % 60).zero_pad(2)}" }
+
+// It's rounded down, so that an order never has less left than it shows.
+pub fn tenths(ticks: Int) -> Text {
+  "{ticks / ticks_per_second}.{ticks % ticks_per_second * 10 / ticks_per_second} s"
+}
 
 pub fn comparison(outcome: Outcome) -> Text {
   if outcome.above == outcome.below { return "The two cities waited just as long" }

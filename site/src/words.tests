@@ -8,3 +8,4 @@ expect next_goal(waited(31, 0), :first_light).contains("to 30 s for the third st
 expect next_goal(waited(30, 30), :first_light).contains("favorite")
 
 expect clock(65) == "1:05"
+expect [60, 30, 19, 1, 0].map(tenths) == ["3.0 s", "1.5 s", "0.9 s", "0.0 s", "0.0 s"]

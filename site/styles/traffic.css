@@ -39,9 +39,20 @@
 .route { fill: none; stroke: var(--route); stroke-width: 5; stroke-linecap: round; pointer-events: none; }
 .route polyline { stroke-dasharray: 0 11; }
 
+/* --edge is how near the side of the picture a rush order's middle may be drawn. */
+.rush { --edge: 50px; pointer-events: none; font-size: 19px; fill: var(--ink); }
+.rush :is(.casing, .diamond) { fill: none; stroke: var(--rush); stroke-width: 4; stroke-linejoin: round; }
+.rush .casing { stroke: var(--ink); stroke-width: 8; }
+.rush .tag { translate: 0 -33px; }
+.rush rect { fill: var(--rush); stroke: var(--ink); stroke-width: 2; }
+.rush.low { --rush: #ff8a80; }
+.rush.mark .diamond { fill: var(--ink); fill-opacity: 0.85; stroke-dasharray: 9 7; animation: beckon 0.5s infinite alternate; }
+.rush.mark .bolt { fill: var(--rush); }
+@keyframes beckon { to { scale: 1.15; } }
+
 /* A tap that's meant for a bridge mustn't land on a cart that's crossing it. Boats are beneath it. */
 .cart.crossing { pointer-events: none; }
 
 @media (prefers-reduced-motion: reduce) {
-  .legs, .surfacing { animation: none; }
+  .legs, .surfacing, .rush.mark .diamond { animation: none; }
 }

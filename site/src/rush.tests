@@ -1,0 +1,93 @@
+import test_tabs { BrowserTab, css, role, wait }
+import ./helpers { start_watch }
+import ./rules/map { Place }
+import ./rules/watch
+
+with test_tabs
+
+test "an order appears at its mark, and is an ordinary traveler once it has spoiled" {
+  tab = start_watch(7)
+  wait(4s)
+  expect tab.count(css(".rush")) == 0
+  wait(2s)
+  expect tab.is_visible(role(:img, "A rush order will appear at the clock tower above"))
+  expect (tab.attribute(css(".mark > g"), "style") else "").contains("550px")
+
+  wait(4.25s)
+  expect tab.count(css(".mark")) == 0 and tab.texts(css(".order text")) == ["3.0 s"]
+
+  // It stands in the round pool from 13.6 s.
+  wait(6.25s)
+  expect tab.texts(css(".order.low text")) == ["0.1 s"]
+  wait(250ms)
+  expect tab.count(css(".order")) == 0 and tab.count(css(".above .boat.waiting .lemons")) == 1
+}
+
+test "what an order has left is the same after a pause, and after a drop each way" {
+  tab = start_watch(7)
+  tab.set_frame_rate(10)
+  wait(15.6s)
+  expect tab.is_visible(role(:img, "A rush order above, with 1.0 s left"))
+  tab.press("p")
+  wait(1m)
+  tab.press("p")
+  expect tab.texts(css(".order text")) == ["1.0 s"]
+
+  tab.press("2")
+  expect tab.is_visible(role(:img, "A rush order below, with 1.0 s left"))
+  expect tab.has_text(css(".caption"), "A boat of lemons in Anelos, bound for the windmill.")
+  tab.press("x")
+  expect tab.is_visible(role(:img, "A rush order above, with 1.0 s left"))
+}
+
+// The middle of something on the board, as a point of the whole picture.
+fn middle_of(tab: BrowserTab, selector: Str) -> Point {
+  (board, box) = (tab.bounding_box(css("svg.action")), tab.bounding_box(css(selector)))
+  Point { x: box.x + box.width / 2.0 - board.x, y: box.y + box.height / 2.0 - board.y }
+    * (layout.width / board.width)
+}
+
+fn is_on_the_stage(tab: BrowserTab, selector: Str) -> Bool {
+  (stage, box) = (tab.bounding_box(css(".stage")), tab.bounding_box(css(selector)))
+  stage.x <= box.x
+    and box.x + box.width <= stage.x + stage.width
+    and stage.y <= box.y
+    and box.y + box.height <= stage.y + stage.height
+}
+
+// The first watch whose first order sets out from there.
+fn watch_from(origin: Place) -> Int {
+  var number = 1
+  while watch.timetable(number).first_where(it => it.is_rush)?.errand.origin != origin {
+    number += 1
+  }
+
+  number
+}
+
+test "the mark and then the order show at its origin, or at the board's edge if that's beyond it" {
+  set_time_limit(3m)
+  origin = each(Place.orchards, Place.east_sea, Place.windmill)
+  place = layout.center(origin.tile)
+  tab = start_watch(watch_from(origin))
+
+  // By the time that the order is drawn, it has gone a little way.
+  for (delay, part, slack) in [(6s, ".mark", 1.0), (4.25s, ".order", 20.0)] {
+    wait(delay)
+    for (width, edge) in [(1280, 50.0), (390, 138.0)] {
+      tab.resize(width, 800)
+      expected = Point { x: place.x.clamp(edge, layout.width - edge), y: place.y }
+      expect is_on_the_stage(tab, part)
+      expect middle_of(tab, "{part} .diamond").distance_to(expected) < slack
+    }
+  }
+}
+
+test "an order's diamond goes with it into the lower city" {
+  tab = start_watch(7)
+  wait(14s)
+  tab.press("2")
+  wait(1s)
+  expect middle_of(tab, ".order .diamond").distance_to(middle_of(tab, ".below .followed .reach"))
+    < 1.0
+}
