@@ -27,11 +27,13 @@ pub table follow_key(direction: Direction) -> Str {
 }
 
 pub const drop_key = "f"
+pub const urgent_key = "r"
 
 type Order =
   | swing(Bridge)
   | drop_from(pool: Pool, city: City)
   | follow(Direction)
+  | follow_urgent
   | drop_followed
   | pause
 
@@ -41,6 +43,7 @@ fn commands() -> List<Command<Order>> {
   var all: List<Command<Order>> = [
     Command { id: Order.pause, label: "Pause", keys: "p" },
     Command { id: Order.drop_followed, label: "Drop", keys: drop_key },
+    Command { id: Order.follow_urgent, label: "Rush", keys: urgent_key },
   ]
   for direction in Direction.all {
     all.push(Command { id: Order.follow(direction), label: "Follow", keys: follow_key(direction) })
@@ -71,6 +74,7 @@ pub fn press(event: KeyEvent) {
     :swing(bridge) => play.tap(bridge)
     :drop_from(pool, city) => play.tap_pool(pool, city)
     :follow(direction) => play.follow_another(direction)
+    :follow_urgent => play.follow_urgent()
     :drop_followed => play.tap_followed()
     :pause => play.toggle_pause()
   }

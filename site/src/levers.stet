@@ -14,9 +14,12 @@ pub view Levers() {
         for city in City.all { <DropButton pool={pool} city={city}/> }
       </div>
     }
-    <FollowButton direction={:previous} title="Previous"/>
-    <FollowButton direction={:next} title="Next"/>
-    <DropFollowedButton/>
+    <div class="follows">
+      <FollowButton direction={:previous} title="Previous"/>
+      <FollowButton direction={:next} title="Next"/>
+      if play.current.duty is :watch(_) { <FollowUrgentButton/> }
+      <DropFollowedButton/>
+    </div>
   </div>
 }
 
@@ -62,6 +65,18 @@ view FollowButton(direction: Direction, title: Str) {
   >
     {title}
     <KeyCaps keys={keyboard.follow_key(direction)}/>
+  </button>
+}
+
+view FollowUrgentButton() {
+  <button
+    class="plain follow"
+    aria-label="Follow the most urgent rush order"
+    aria-disabled={play.current.most_urgent() is none}
+    on.click={play.follow_urgent()}
+  >
+    "Rush"
+    <KeyCaps keys={keyboard.urgent_key}/>
   </button>
 }
 

@@ -34,6 +34,7 @@ pub view Panel() {
   }
   <p class="caption" role="status">
     if play.followed is some(mover) {
+      if play.current.orders.ticks_left(mover.id) is not none { "Rush order. " }
       {words.errand(mover)}
     } else {
       {words.advice(play.current.town)}

@@ -106,6 +106,10 @@ pub fn tap(bridge: Bridge) {
 
 pub fn follow(id: Int) { @followed_id = id }
 
+pub fn follow_urgent() {
+  if @current.most_urgent() is some(id) { follow(id) }
+}
+
 pub type Direction = previous | next
 
 // Goes through those who are in sight, in the timetable's order. Past either end, it follows

@@ -91,3 +91,34 @@ test "an order's diamond goes with it into the lower city" {
   expect middle_of(tab, ".order .diamond").distance_to(middle_of(tab, ".below .followed .reach"))
     < 1.0
 }
+
+fn follow_urgent(tab: BrowserTab, by_key: Bool) {
+  if by_key { tab.press("r") } else { tab.click("Follow the most urgent rush order") }
+}
+
+test "R or its button follows the fresh order with the least left, even in a pause" {
+  by_key = each(true, false)
+  tab = start_watch(5)
+  wait(20.25s)
+  expect tab.texts(css(".order text")) == ["2.3 s", "3.0 s"]
+  tab.press("p")
+  follow_urgent(tab, by_key)
+  expect tab.count(css(".above .followed")) == 1 and tab.has_text(css(".caption"), "Rush order. A ")
+
+  // The first spoils, and is followed as an ordinary traveler until R is pressed again.
+  tab.press("p")
+  wait(2.5s)
+  expect tab.count(css(".above .followed")) == 1 and not tab.has_text(css(".caption"), "Rush")
+  follow_urgent(tab, by_key)
+  expect tab.count(css(".below .followed")) == 1 and tab.has_text(css(".caption"), "Rush order. A ")
+}
+
+test "with no fresh order on the way, R changes nothing" {
+  tab = start_watch(7)
+  wait(8s)
+  tab.press("n")
+  before = tab.texts(css(".caption"))
+  tab.press("r")
+  expect tab.count(css(".followed")) == 1 and tab.texts(css(".caption")) == before
+  expect tab.is_disabled("Follow the most urgent rush order")
+}

@@ -53,5 +53,6 @@
 .held.nobody { background: var(--well); color: var(--quiet); }
 .drops { display: flex; gap: 0.2rem; }
 .drops button { display: flex; flex: 1; align-items: center; justify-content: center; gap: 0.25rem; min-height: 2.4rem; padding: 0; color: var(--tone); }
-.follow { display: flex; align-items: center; justify-content: center; gap: 0.4rem; min-height: 2.2rem; padding: 0; font-size: 0.8rem; }
+.follows { display: flex; grid-column: 1 / -1; gap: inherit; }
+.follow { display: flex; flex: 1; align-items: center; justify-content: center; gap: 0.4rem; min-height: 2.2rem; padding: 0; font-size: 0.8rem; }
 .levers button[aria-disabled="true"] { opacity: 0.4; }
