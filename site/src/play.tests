@@ -1,12 +1,12 @@
 import test_tabs { BrowserTab, css, open_tab, wait }
 import ./keyboard
+import ./helpers { start_watch }
 import ./rules/shift { Shift }
 
 with test_tabs
 
-// Makes the automatic keeper's next move, on the page by its keys and in the model by the rules.
-fn make_move(tab: BrowserTab, edit model: Game) {
-  move = keeper.next_move(model.town) else return
+// Makes one of the keeper's moves, on the page by its keys and in the model by the rules.
+fn make_move(tab: BrowserTab, edit model: Game, move: keeper.Move) {
   match move {
     :tap(bridge) => {
       tab.press(keyboard.bridge_key(bridge))
@@ -32,7 +32,7 @@ fn play_through(tab: BrowserTab, chosen: Shift) -> Game {
   tab.set_frame_rate(4)
   tab.click(chosen.title)
   while not model.is_over() {
-    make_move(tab, edit model)
+    if keeper.next_move(model.town) is some(move) { make_move(tab, edit model, move) }
     wait(1.5s)
     for _ in 0..30 { model.tick() }
   }
@@ -80,4 +80,22 @@ test "the game behind the menu starts again, with no record saved and nobody fol
   always(() => tab.count(css(".route")) == 0, () => wait(13s))
   expect tab.count(css(".vehicle")) > 5 and tab.is_visible("Choose a shift")
   expect tab.stored(:local, "records") is none
+}
+
+test "keys alone get everyone home in a whole watch, with the result that the rules give" {
+  set_time_limit(5m)
+  var model = Game(:watch(4))
+  tab = start_watch(4)
+  while not model.is_over() {
+    if keeper.next_watch_move(model) is some(move) { make_move(tab, edit model, move) }
+    wait(1.5s)
+    for _ in 0..30 { model.tick() }
+  }
+
+  wait(1s)
+  outcome = model.outcome()
+  expect tab.texts(css(".verdict hgroup p"))
+    == ["Long Watch 4", "Score 30 with 0 spoiled", "Everyone got home."]
+  expect tab.texts(css(".verdict .total strong")) == ["{outcome.above} s", "{outcome.below} s"]
+  expect tab.texts(css(".progress dd"))[1] == "280 of 280"
 }

@@ -1,4 +1,4 @@
-// The result of a shift, which compares the two cities' waiting.
+// The result of a shift or a watch, which compares the two cities' waiting.
 import fields
 import extra/data_table { column }
 import widgets/dialog
@@ -7,6 +7,7 @@ import ./play
 import ./rules/ledger { Ledger }
 import ./rules/map { City }
 import ./rules/shift { Shift }
+import ./rules/watch { WatchNumber, number_after }
 import ./tally { Tally }
 import ./words
 
@@ -20,7 +21,10 @@ pub view Verdict() {
 
   if @is_due {
     <dialog.AlertDialog class="verdict" aria-label="The result" on.close={play.leave()}>
-      if play.current.duty is :shift(played) { <ShiftResult played={played}/> }
+      match play.current.duty {
+        :shift(played) => <ShiftResult played={played}/>
+        :watch(number) => <WatchResult number={number}/>
+      }
     </dialog.AlertDialog>
   }
 }
@@ -44,6 +48,29 @@ view ShiftResult(played: Shift) {
     } else {
       <button class="primary" autofocus on.click={play.start(:shift(played))}>"Try again"</button>
     }
+  </footer>
+}
+
+view WatchResult(number: WatchNumber) {
+  <hgroup>
+    <p>{play.current.duty.title()}</p>
+    <p class="score">
+      <strong>"Score {play.current.orders.score()}"</strong>
+      " with {play.current.orders.spoiled()} spoiled"
+    </p>
+    <h2>{words.comparison(play.current.outcome())}</h2>
+    if play.current.ending() is some(reason) {
+      <p class="reason">{words.ending(reason, play.current)}</p>
+    }
+  </hgroup>
+  <Tally played={play.current}/>
+  <Breakdown/>
+  <footer>
+    <button class="ghost" on.click={play.leave()}>"All shifts"</button>
+    <button on.click={play.start(:watch(number_after(number)))}>
+      "Watch {number_after(number)}"
+    </button>
+    <button class="primary" autofocus on.click={play.start(:watch(number))}>"Try again"</button>
   </footer>
 }
 

@@ -1,5 +1,5 @@
-import test_tabs { css, wait }
-import ./helpers { start, win_first_light }
+import test_tabs { becomes_true, css, wait }
+import ./helpers { start, start_watch, win_first_light }
 import ./rules/game { Game }
 import ./rules/map { Mode }
 
@@ -50,4 +50,48 @@ test "getting everyone home wins a star, and leads to the next shift" {
   tab.click("Next shift")
   wait(2.5s)
   expect tab.texts(css(".progress dd")) == ["1:58", "0 of 56"]
+}
+
+test "a neglected watch ends at its third spoiled order, and in the same way at a second try" {
+  set_time_limit(2m)
+  tab = start_watch(7)
+  wait(37.5s)
+  expect tab.texts(css(".verdict hgroup p"))
+    == ["Long Watch 7", "Score 0 with 3 spoiled", "A third rush order spoiled."]
+  expect tab.count(css(".stars")) == 0
+  result = tab.texts(css(".verdict"))
+
+  tab.click("Try again")
+  expect tab.texts(css(".counts dd")) == ["0", "0 of 3", "0 of 12", "0 of 12"]
+  wait(37.5s)
+  expect tab.texts(css(".verdict")) == result
+
+  tab.click("Watch 8")
+  expect tab.texts(css("h2")) == ["Long Watch 8"]
+}
+
+test "a watch that ends in a jam names the city, and compares the two as a shift does" {
+  set_time_limit(2m)
+  var model = Game(:watch(1))
+  while not model.is_over() { model.tick() }
+
+  tab = start_watch(1)
+  wait(64s)
+  (above, below) = (model.outcome().above, model.outcome().below)
+  expect tab.texts(css(".verdict hgroup > *")) == [
+    "Long Watch 1",
+    "Score 3 with 2 spoiled",
+    "Solena waited {above - below} s longer than Anelos",
+    "Twelve were waiting at once in Anelos.",
+  ]
+  expect tab.texts(css(".verdict .total strong")) == ["{above} s", "{below} s"]
+  expect tab.texts(css(".verdict tbody tr > :last-child")) == ["9", "12"]
+}
+
+test "watch 1 comes after watch 9999" {
+  set_time_limit(2m)
+  tab = start_watch(9999)
+  expect becomes_true(2m, () => tab.is_visible("Watch 1"))
+  tab.click("Watch 1")
+  expect tab.texts(css("h2")) == ["Long Watch 1"]
 }

@@ -1,9 +1,10 @@
 // What the page says about the game.
-import ./rules/game { Outcome }
+import ./rules/game { Ending, Game, Outcome }
 import ./rules/map { Bridge, City }
 import ./rules/shift { Arrival, Shift, ticks_per_second }
 import ./rules/town { Town }
 import ./rules/traveler { Traveler }
+import ./rules/watch { waiting_limit }
 
 pub fn bridge_state(scene: Town, bridge: Bridge, city: City) -> Str {
   linked = scene.pair(bridge)
@@ -46,6 +47,18 @@ pub fn comparison(outcome: Outcome) -> Text {
   slower = if outcome.above > outcome.below { City.above } else { City.below }
   gap = (outcome.above - outcome.below).abs()
   "{slower.title} waited {gap.with_commas()} s longer than {slower.twin().title}"
+}
+
+pub fn ending(reason: Ending, played: Game) -> Text {
+  match reason {
+    :spoiled => "A third rush order spoiled."
+    :jammed => {
+      cities = City.all.filter(city => played.ledger(city).standing >= waiting_limit)
+      "Twelve were waiting at once in {cities.map(city => city.title).join(" and in ")}."
+    }
+    :everyone_home => "Everyone got home."
+    :bell => "The bell rang with {played.outcome().stranded} still on the way."
+  }
 }
 
 pub fn next_goal(outcome: Outcome, played: Shift) -> Text {

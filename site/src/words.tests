@@ -9,3 +9,5 @@ expect next_goal(waited(30, 30), :first_light).contains("favorite")
 
 expect clock(65) == "1:05"
 expect [60, 30, 19, 1, 0].map(tenths) == ["3.0 s", "1.5 s", "0.9 s", "0.0 s", "0.0 s"]
+
+expect ending(:bell, Game(:watch(1))) == "The bell rang with 280 still on the way."

@@ -28,6 +28,7 @@
 .verdict hgroup > * { margin: 0; }
 .verdict hgroup p { color: var(--quiet); }
 .verdict h2 { font-size: 1.5rem; }
+.score strong { color: var(--rush); font: 2rem var(--font-heading); }
 .verdict .stars svg { width: 2.6rem; height: 2.6rem; stroke-width: 1.2; }
 .verdict .chart { height: clamp(3rem, 100dvh - 34rem, 7rem); }
 
