@@ -70,7 +70,10 @@ fn tick_shift() {
 
 fn finish() {
   @phase = :finished
-  if @current.duty is :shift(played) { records.note(played, @current.outcome()) }
+  match @current.duty {
+    :shift(played) => records.note(played, @current.outcome())
+    :watch(number) => records.note_watch(number, @current.orders.score(), @current.outcome())
+  }
 }
 
 // It starts some way in, so that the streets are busy from the first frame.

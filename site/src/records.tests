@@ -1,5 +1,6 @@
-import test_tabs { css, open_tab }
-import ./helpers { start, win_first_light }
+import test_tabs { css, open_tab, wait }
+import ./helpers { start, start_watch, win_first_light }
+import ./rules/game { Game }
 
 test "a win is remembered after a reload, and the next shift is offered" with test_tabs {
   set_time_limit(2m)
@@ -55,4 +56,50 @@ test "a win in one tab keeps what another has saved meanwhile" with test_tabs {
 
   tab.reload()
   expect tab.texts(css(".best")) == ["Best 20 s", "Best 70 s", "", ""]
+}
+
+test "a first watch's score is kept beside the records of the shifts" with test_tabs {
+  set_time_limit(2m)
+  tab = open_tab("/")
+  tab.set_frame_rate(4)
+  tab.store(:local, "records", `{"seconds":{"first_light":13}}`)
+  expect tab.texts(css(".best")) == ["Best 13 s", "", "", ""] and tab.count(css(".best .won")) == 3
+  expect tab.count(css(".best-watch")) == 0
+
+  tab.click("Start the watch")
+  wait(64s)
+  tab.reload()
+  expect tab.texts(css(".best-watch")) == ["Best score 3, in watch 1"]
+  expect tab.texts(css(".best")) == ["Best 13 s", "", "", ""] and tab.count(css(".best .won")) == 3
+}
+
+test "an equal score replaces the best watch only with less waiting in the slower city"
+    with test_tabs {
+  set_time_limit(2m)
+  var model = Game(:watch(1))
+  while not model.is_over() { model.tick() }
+
+  (extra, kept) = each((0, 30), (1, 1))
+  seconds = max(model.outcome().above, model.outcome().below) + extra
+  tab = start_watch(1)
+  tab.store(:local, "best-watch", `{"record":{"number":30,"score":3,"seconds":` + "{seconds}}}")
+  wait(64s)
+  tab.click("All shifts")
+  expect tab.texts(css(".best-watch")) == ["Best score 3, in watch {kept}"]
+}
+
+test "a watch that's abandoned, or that scores 0, sets no record" with test_tabs {
+  set_time_limit(2m)
+  tab = start_watch(1)
+  wait(60s)
+  expect tab.texts(css(".counts dd"))[0] == "3"
+  tab.press("p")
+  tab.click("All shifts")
+
+  tab.type("Watch number", "7")
+  tab.click("Start the watch")
+  wait(37.5s)
+  expect tab.has_text(css(".score"), "Score 0")
+  tab.reload()
+  expect tab.is_visible("Choose a shift") and tab.count(css(".best-watch")) == 0
 }

@@ -19,6 +19,7 @@
 .watch label { display: flex; align-items: center; gap: 0.5rem; white-space: nowrap; }
 .watch input { min-width: 0; }
 .watch p { font-size: 0.85rem; }
+.best-watch { color: var(--rush); }
 
 .banner { position: absolute; top: 50%; left: 50%; translate: -50% -50%; display: flex; gap: 0.4rem; width: max-content; padding: 0.4rem; border-radius: 2rem; background: #10132bb0; }
 .banner button { min-height: 2.6rem; padding-inline: 1.1rem; border-radius: 2rem; font-size: 1rem; }
