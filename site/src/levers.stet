@@ -24,9 +24,11 @@ pub view Levers() {
 }
 
 view Lever(bridge: Bridge) {
+  live linked = play.current.town.pair(bridge)
+
   <button
     class="plain lever"
-    class.asked={not play.current.town.pair(bridge).is_settled()}
+    class.asked={not @linked.is_settled()}
     aria-label="Swing {bridge.title} Bridge"
     aria-description="{words.bridge_state(play.current.town, bridge, :above)} above"
     disabled={play.phase != :playing}
@@ -34,6 +36,11 @@ view Lever(bridge: Bridge) {
   >
     <b>{bridge.title}</b>
     <KeyCaps keys={keyboard.bridge_key(bridge)}/>
+    if @linked.is_settled() {
+      <span class="lets {@linked.wanted.name}">"{@linked.wanted.title}'s boats"</span>
+    } else {
+      <span class="lets">"Changing"</span>
+    }
     for city in City.all { <Held bridge={bridge} city={city}/> }
   </button>
 }
@@ -52,7 +59,9 @@ view DropButton(pool: Pool, city: City) {
     aria-disabled={play.phase != :playing or play.current.town.first_in_pool(pool, city) is none}
     on.click={play.tap_pool(pool, city)}
   >
+    <span class="name">{pool.title}</span>
     <Icon name={if city == :above { icons.waves_arrow_down } else { icons.waves_arrow_up }}/>
+    <small>{city.title}</small>
     <KeyCaps keys={keyboard.pool_key(pool, city)}/>
   </button>
 }

@@ -139,3 +139,27 @@ test "Enter that's held on any kind of control counts once" {
   tab.key_up("enter")
   expect tab.count(css(".lever.asked")) + tab.count(css(".surfacing")) == 1
 }
+
+test "each lever shows whose boats it lets through, or that it's changing" {
+  (solena, anelos) = ("Solena's boats", "Anelos's boats")
+  tab = start()
+  expect tab.texts(css(".lets")) == [solena, solena, anelos, solena, anelos, anelos]
+  tab.press("e")
+  expect tab.texts(css(".lets"))[2] == "Changing"
+
+  // A barge is under Eel Bridge, which lets nobody else through while it clears.
+  wait(6s)
+  tab.press("a")
+  wait(1s)
+  expect tab.texts(css(".lets")) == [solena, solena, solena, "Changing", anelos, anelos]
+  wait(1.5s)
+  expect tab.texts(css(".lets"))[3] == anelos
+}
+
+test "each pool's buttons show its name and their city" {
+  tab = start()
+  for city in City.all {
+    expect tab.texts(css(".drops .{city.name} .name")) == ["West pool", "Round pool", "East pool"]
+    expect tab.texts(css(".drops .{city.name} small")) == List<Text>.filled(3, city.title)
+  }
+}

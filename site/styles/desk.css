@@ -49,10 +49,17 @@
 .lever { display: grid; grid-template-columns: 1fr auto; gap: 2px; padding: 0.3rem 0.45rem 0.45rem; text-align: start; }
 .lever b { font: 1.05rem var(--font-heading); }
 .levers .lever.asked { border: 1px dashed #ff9f1c; background: #ff9f1c26; }
+.lets { grid-column: 1 / -1; color: var(--tone, #ff9f1c); font-size: 0.76rem; line-height: 1.2; white-space: nowrap; }
 .held { grid-column: 1 / -1; padding-inline: 0.3rem; border-radius: 4px; background: var(--tone); color: var(--ink); font-size: 0.8rem; line-height: 1.35; }
 .held.nobody { background: var(--well); color: var(--quiet); }
-.drops { display: flex; gap: 0.2rem; }
-.drops button { display: flex; flex: 1; align-items: center; justify-content: center; gap: 0.25rem; min-height: 2.4rem; padding: 0; color: var(--tone); }
+.drops { display: grid; gap: 0.2rem; }
+.drops button { display: grid; grid-template: "icon name name" "icon city key" / auto 1fr auto; align-items: center; gap: 0 0.25rem; min-height: 0; padding: 0.1rem 0.3rem; color: var(--tone); line-height: 1.15; text-align: start; white-space: nowrap; }
+.drops svg { grid-area: icon; }
+.drops .name { grid-area: name; font-size: 0.75rem; }
+.drops small { grid-area: city; color: var(--quiet); font-size: 0.68rem; }
+.drops .shortcut { grid-area: key; }
+.drops kbd { height: auto; line-height: 1; }
 .follows { display: flex; grid-column: 1 / -1; gap: inherit; }
 .follow { display: flex; flex: 1; align-items: center; justify-content: center; gap: 0.4rem; min-height: 2.2rem; padding: 0; font-size: 0.8rem; }
-.levers button[aria-disabled="true"] { opacity: 0.4; }
+.levers button[aria-disabled="true"] { opacity: 0.55; }
+.drops button[aria-disabled="false"] { border-color: var(--tone); }
