@@ -71,11 +71,30 @@ view Announcement() {
 }
 
 view Goals(chosen: Shift) {
+  live in_reach = play.current.stars_in_reach(chosen)
+
   <ul class="goals">
-    <li><Stars count={1}/>"Everyone home by the bell"</li>
-    <li><Stars count={2}/>"…and neither city over {chosen.good} s"</li>
-    <li><Stars count={3}/>"…and neither city over {chosen.perfect} s"</li>
+    <Goal stars={1} in_reach={@in_reach} title="Everyone home by the bell"/>
+    <Goal stars={2} in_reach={@in_reach} title="…and neither city over {chosen.good} s"/>
+    <Goal stars={3} in_reach={@in_reach} title="…and neither city over {chosen.perfect} s"/>
   </ul>
+}
+
+view Goal(stars: Int, in_reach: Int, title: Str) {
+  if stars <= in_reach {
+    <li><Stars count={stars}/>{title}</li>
+  } else {
+    <li class="lost">
+      <span class="stars" role="img" aria-label="Star {stars} is lost">
+        for place in 1..=3 {
+          <span class.gone={place == stars}>
+            <Icon name={if place == stars { icons.star_off } else { icons.star }}/>
+          </span>
+        }
+      </span>
+      <s>{title}</s>
+    </li>
+  }
 }
 
 pub view Stars(count: Int) {

@@ -1,5 +1,6 @@
-import test_tabs { css, wait }
+import test_tabs { css, open_tab, wait }
 import ./helpers { start, start_watch }
+import ./rules/game { Game }
 
 with test_tabs
 
@@ -58,4 +59,26 @@ test "a watch's desk counts the fresh and the spoiled, and how near each city is
   wait(42s)
   expect tab.texts(css(".counts dd")) == ["3", "2 of 3", "9 of 12", "11 of 12"]
   expect tab.count(css(".counts .near")) == 3
+}
+
+test "a star looks lost as soon as either city has waited too long for it" {
+  set_time_limit(2m)
+  var model = Game(:shift(:market_day))
+  tab = open_tab("/")
+  tab.set_frame_rate(20)
+  tab.click("Market Day")
+
+  // With Clock Bridge down above, it's Solena that waits longer.
+  tab.press("w")
+  model.tap(:clock)
+  goals: List<Text> = ["…and neither city over 160 s", "…and neither city over 60 s"]
+  for (seconds, lost) in [(60, 0), (61, 1), (160, 1), (161, 2)] {
+    from = model.ticks
+    while model.outcome().above < seconds { model.tick() }
+
+    wait(50ms * (model.ticks - from))
+    expect model.outcome().below < seconds and tab.texts(css(".total strong"))[0] == "{seconds} s"
+    expect tab.texts(css(".goals .lost s")) == goals[2 - lost..]
+    expect tab.count(css(".goals .gone")) == lost
+  }
 }

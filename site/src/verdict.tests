@@ -35,6 +35,7 @@ test "the bell ends a neglected shift, and the result compares the cities" {
     == ["Solena", "{above} s", "0 s", "8", "Anelos", "{carts} s", "{below - carts} s", "5"]
   expect tab.has_text(css(".next-goal"), "with 13 still on the way")
   expect tab.count(css(".verdict .won")) == 0 and not tab.is_visible("Next shift")
+  expect tab.count(css(".goals .lost")) == 3
 
   tab.click("Try again")
   expect tab.texts(css(".progress dd")) == ["1:30", "0 of 21"]

@@ -39,6 +39,7 @@
 .stars span { display: flex; }
 .stars .won { color: var(--day); }
 .stars .won svg { fill: currentColor; }
+.stars .gone { color: #ff8a80; }
 
 .levers { display: grid; grid-template-columns: repeat(3, minmax(0, 1fr)); gap: 0.35rem; }
 .levers button { border: 1px solid var(--rule); border-radius: 9px; background: var(--well); touch-action: manipulation; }

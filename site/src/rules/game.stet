@@ -264,6 +264,19 @@ pub fn Outcome.stars(self, shift: Shift) -> Int {
   if @longer_wait() <= shift.perfect { 3 } else if @longer_wait() <= shift.good { 2 } else { 1 }
 }
 
+// The most stars that can still be won, which is what it would earn if nobody waited any more.
+pub fn Game.stars_in_reach(self, shift: Shift) -> Int {
+  claim if @is_over() { result == @outcome().stars(shift) }
+  claim if not @is_over() {
+    result >= 1
+      and (result >= 2) == (@outcome().longer_wait() <= shift.good)
+      and (result >= 3) == (@outcome().longer_wait() <= shift.perfect)
+  }
+
+  so_far = @outcome()
+  Outcome { ..so_far, stranded: if @is_over() { so_far.stranded } else { 0 } }.stars(shift)
+}
+
 // It never pays to hold one city up in order to even the score.
 pub proof fn waiting_never_earns_a_star(shift: Shift, better: Outcome, worse: Outcome) {
   require better.above <= worse.above and better.below <= worse.below
