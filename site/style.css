@@ -43,10 +43,35 @@ h1 span { color: var(--night); font-style: italic; }
 @media (orientation: portrait), (max-width: 40rem) {
   main { grid-template: "title" auto "board" auto "desk" 1fr / minmax(0, 1fr); gap: 0.6rem; padding: 0.4rem 0 1rem; }
   h1 { text-align: center; font-size: 1.25rem; }
-  .stage { position: relative; top: 0; border-radius: 0; }
+  .stage { position: relative; top: 0; border-radius: 0; box-shadow: none; }
   .desk { padding-inline: 0.75rem; }
-  .levers { order: -1; }
-  .desk .chart { height: 3.5rem; }
+
+  /* All that's needed in play has to fit below the board, with what's most pressing nearest. */
+  .desk:has(.levers) { display: grid; grid-template-columns: 1fr auto; align-content: start; gap: 0.3rem 0.5rem; }
+  .desk:has(.levers) > :not(header, .progress) { grid-column: 1 / -1; }
+  .announcement { order: -4; }
+  .counts { order: -3; }
+  .levers { order: -2; }
+  .desk .tally { order: -1; grid-template-columns: minmax(13rem, max-content) minmax(0, 1fr); gap: 0 0.6rem; padding-block: 0.15rem; }
+  .desk .total { line-height: 1.25; }
+  .desk .chart { grid-area: 1 / 2 / 3; height: 3.2rem; }
+  .desk > header h2 { margin-inline-end: 0; font-size: 1.15rem; }
+  .progress { gap: 0.9rem; line-height: 1.15; }
+  .progress div { flex-direction: column; align-items: end; gap: 0; }
+  .lever { grid-template-columns: 1fr 1fr; padding-block: 0.2rem 0.3rem; line-height: 1.15; }
+  .lever .shortcut { justify-self: end; }
+  .held { grid-column: auto; padding-inline: 0; font-size: min(0.72rem, 3vw); text-align: center; white-space: nowrap; }
+  .drops { grid-template-columns: 1fr 1fr; }
+  .drops button { grid-template: "name name name" "icon city key" / auto auto auto; place-content: center; gap: 0.1rem; min-height: 2.4rem; padding: 0; }
+  .drops button :is(.name, small) { font-size: 0.64rem; text-align: center; white-space: normal; }
+  .drops svg { width: 0.8rem; height: 0.8rem; }
+}
+
+/* On a phone, the desk needs the title's room. */
+@media (orientation: portrait) and (max-height: 53rem) {
+  main:has(.levers) { row-gap: 0; }
+  main:has(.levers) h1 { position: absolute; clip-path: inset(50%); }
+  main:has(.levers) .desk { padding-top: 0.3rem; }
 }
 
 /* A phone gives up the ends of the outer streets, to show the bridges larger. Both cities

@@ -1,5 +1,5 @@
 import test_tabs { BrowserTab, css, open_tab, wait }
-import ./helpers { start, states }
+import ./helpers { start, start_watch, states }
 
 with test_tabs
 
@@ -61,6 +61,29 @@ test "in a window of any shape, both cities are in view, and so are the result a
     tab.resize(width, height)
     expect is_in_view(tab, css(".verdict hgroup"), height) and is_in_view(tab, "Try again", height)
   }
+}
+
+test "at 390 by 800, all that's needed in a shift or a watch shows without scrolling" {
+  set_time_limit(2m)
+  is_watch = each(false, true)
+  tab = if is_watch { start_watch(7) } else { start() }
+  tab.set_frame_rate(4)
+  tab.resize(390, 800)
+  wait(16s)
+
+  var parts: List<Text> = [".stage", ".levers", ".total.above", ".total.below", ".desk > header"]
+  if is_watch { parts += [".counts", ".announcement.due"] }
+  for part in parts { expect is_in_view(tab, css(part), 800) }
+
+  expect not tab.overflows_horizontally(css("html"))
+}
+
+test "on a phone that's on its side, a watch's result and its buttons are in view" {
+  set_time_limit(2m)
+  tab = start_watch(7)
+  tab.resize(568, 320)
+  wait(38s)
+  expect is_in_view(tab, css(".verdict hgroup"), 320) and is_in_view(tab, "Watch 8", 320)
 }
 
 test "the page survives someone who presses things at random" {

@@ -49,7 +49,7 @@ view WatchCounts() {
     <Limit title="Spoiled" count={play.current.orders.spoiled()} limit={spoiled_limit}/>
     for city in City.all {
       <Limit
-        title="Waiting in {city.title}"
+        title="{city.title} waiting"
         count={play.current.ledger(city).standing}
         limit={waiting_limit}
       />

@@ -52,7 +52,7 @@ test "a watch's desk counts the fresh and the spoiled, and how near each city is
   set_time_limit(2m)
   tab = start_watch(1)
   expect tab.texts(css(".counts dt"))
-    == ["Home fresh", "Spoiled", "Waiting in Solena", "Waiting in Anelos"]
+    == ["Home fresh", "Spoiled", "Solena waiting", "Anelos waiting"]
   wait(18s)
   expect tab.texts(css(".counts dd")) == ["0", "1 of 3", "4 of 12", "2 of 12"]
   expect tab.count(css(".counts .near")) == 0

@@ -1,4 +1,5 @@
 .desk { display: flex; flex-direction: column; gap: 0.7rem; font-variant-numeric: tabular-nums; }
+.desk:has(.levers) { gap: 0.45rem; }
 .desk :is(h2, p, dl, dd, ul), .tally p { margin: 0; }
 .desk > header { display: flex; align-items: center; gap: 0.25rem; }
 .desk h2 { margin-inline-end: auto; font-size: 1.4rem; }
@@ -15,7 +16,7 @@
 .total b { font: 1.25rem var(--font-heading); }
 .total strong { font-size: 1.35rem; }
 .total small { color: var(--quiet); }
-.chart { width: 100%; height: clamp(3rem, 100dvh - 41.5rem, 8rem); }
+.chart { width: 100%; height: clamp(3rem, 100dvh - 42.5rem, 8rem); }
 .chart path { fill: currentColor; }
 .chart line { stroke: #fff8; vector-effect: non-scaling-stroke; }
 
@@ -23,9 +24,9 @@
 .caption { min-height: 2lh; font-size: 0.9rem; }
 
 .counts { display: grid; grid-template-columns: repeat(4, auto); gap: 0.25rem; }
-.counts div { display: grid; align-content: space-between; padding: 0.2rem 0.35rem; border-radius: 8px; background: var(--well); text-align: center; }
-.counts dt { color: var(--quiet); font-size: 0.72rem; line-height: 1.2; }
-.counts dd { font-weight: 600; white-space: nowrap; }
+.counts div { display: grid; align-content: space-between; padding: 0.15rem 0.2rem; border-radius: 8px; background: var(--well); text-align: center; }
+.counts dt { color: var(--quiet); font-size: 0.7rem; line-height: 1.2; }
+.counts dd { font-weight: 600; line-height: 1.25; white-space: nowrap; }
 .counts .near { background: #cf2b36; --quiet: #fff; }
 
 /* Like the caption, it keeps its height. */
@@ -61,6 +62,6 @@
 .drops .shortcut { grid-area: key; }
 .drops kbd { height: auto; line-height: 1; }
 .follows { display: flex; grid-column: 1 / -1; gap: inherit; }
-.follow { display: flex; flex: 1; align-items: center; justify-content: center; gap: 0.4rem; min-height: 2.2rem; padding: 0; font-size: 0.8rem; }
+.follow { display: flex; flex: auto; align-items: center; justify-content: center; gap: 0.3rem; min-height: 2.2rem; padding: 0; font-size: 0.8rem; }
 .levers button[aria-disabled="true"] { opacity: 0.55; }
 .drops button[aria-disabled="false"] { border-color: var(--tone); }
