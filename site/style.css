@@ -61,6 +61,10 @@ h1 span { color: var(--night); font-style: italic; }
   .lever { grid-template-columns: 1fr 1fr; padding-block: 0.2rem 0.3rem; line-height: 1.15; }
   .lever .shortcut { justify-self: end; }
   .held { grid-column: auto; padding-inline: 0; font-size: min(0.72rem, 3vw); text-align: center; white-space: nowrap; }
+}
+
+/* A pool's two buttons go side by side to save height, if their names fit. */
+@media (23rem <= width <= 40rem) {
   .drops { grid-template-columns: 1fr 1fr; }
   .drops button { grid-template: "name name name" "icon city key" / auto auto auto; place-content: center; gap: 0.1rem; min-height: 2.4rem; padding: 0; }
   .drops button :is(.name, small) { font-size: 0.64rem; text-align: center; white-space: normal; }

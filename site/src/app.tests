@@ -78,6 +78,13 @@ test "at 390 by 800, all that's needed in a shift or a watch shows without scrol
   expect not tab.overflows_horizontally(css("html"))
 }
 
+test "on the narrowest phone, the pool buttons keep clear of each other" {
+  tab = start()
+  tab.resize(320, 568)
+  west = tab.bounding_box("Drop a boat from the West pool below")
+  expect west.x + west.width <= tab.bounding_box("Drop a boat from the Round pool above").x
+}
+
 test "on a phone that's on its side, a watch's result and its buttons are in view" {
   set_time_limit(2m)
   tab = start_watch(7)

@@ -46,7 +46,7 @@
 .rush .tag { translate: 0 -33px; }
 .rush rect { fill: var(--rush); stroke: var(--ink); stroke-width: 2; }
 .rush.low { --rush: #ff8a80; }
-.rush.mark .diamond { fill: var(--ink); fill-opacity: 0.85; stroke-dasharray: 9 7; animation: beckon 0.5s infinite alternate; }
+.rush.mark .diamond { fill: var(--ink); fill-opacity: 0.6; stroke-dasharray: 9 7; animation: beckon 0.5s infinite alternate; }
 .rush.mark .bolt { fill: var(--rush); }
 @keyframes beckon { to { scale: 1.15; } }
 
