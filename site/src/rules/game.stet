@@ -35,6 +35,17 @@ pub type Game {
     every id, was in (old @orders).statuses { is_no_fresher(was, @orders.statuses[id]) }
   }
   claim every method except [tick] { @orders == old @orders }
+  // No order loses time before it sets out, none scores until it's home, and none that's home is
+  // left uncounted.
+  claim every id, status in @orders.statuses {
+    if id >= @town.admitted {
+      status is :ordinary or status == :fresh(orders.fresh_ticks)
+    } else if @town.is_on_the_way(id) {
+      status != :delivered
+    } else {
+      status is not :fresh(_)
+    }
+  }
   claim every method { @duty == old @duty and @arrivals == old @arrivals }
 
 spec fn is_no_fresher(was: Status, now: Status) -> Bool {
@@ -48,7 +59,7 @@ pub fn Game.new(duty: Duty) -> Game {
   claim result.duty == duty and result.ticks == 0 and result.town.admitted == 0
   claim result.arrivals == duty.timetable() and result.orders == Orders(result.arrivals)
   claim every city: City {
-    every mode: Mode { result.ledger(city).ticks(mode) == 0 }
+    result.ledger(city).standing == 0 and every mode: Mode { result.ledger(city).ticks(mode) == 0 }
   }
 
   arrivals = duty.timetable()

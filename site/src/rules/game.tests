@@ -247,3 +247,41 @@ test "no queue ends a shift" {
   run(edit game, 5000)
   expect game.ending() == :bell and game.ledger(:below).standing == 15
 }
+
+type Step = tap(Bridge) | drop(pool: map.Pool, city: City) | run(ticks: u8)
+
+test "the score and the spoiled agree with a stopwatch on each order" (
+  number: watch.WatchNumber,
+  steps: List<Step>,
+) {
+  var game = Game(:watch(number)), stood = List.filled(280, 0)
+  for step in steps {
+    match step {
+      :tap(bridge) => game.tap(bridge)
+      :drop(pool, city) => if game.town.first_in_pool(pool, city) is some(id) {
+        expect game.drop_boat(id)
+      }
+      :run(ticks) => for _ in 0..ticks {
+        if game.is_over() { break }
+        game.tick()
+        for it in game.town.travelers {
+          if not it.is_moving() { stood[it.id] += 1 }
+        }
+      }
+    }
+
+    var score = 0, spoiled = 0
+    for id in 0..game.town.admitted {
+      if not game.arrivals[id].is_rush { continue }
+      if stood[id] > 60 {
+        spoiled += 1
+      } else if game.town.travelers.any(it => it.id == id) {
+        expect game.orders.ticks_left(id) == 60 - stood[id]
+      } else {
+        score += 1
+      }
+    }
+
+    expect game.orders.score() == score and game.orders.spoiled() == spoiled
+  }
+}

@@ -16,7 +16,8 @@ pub type Orders { pub readonly statuses: List<Status> }
 pub fn Orders.new(arrivals: [Arrival]) -> Orders {
   claim result.statuses.size == arrivals.size
   claim every id, status in result.statuses {
-    status == if arrivals[id].is_rush { Status.fresh(fresh_ticks) } else { Status.ordinary }
+    status
+      == if arrivals[id].is_rush { Status.fresh(3 * ticks_per_second) } else { Status.ordinary }
   }
 
   Orders { statuses: arrivals.map(it => if it.is_rush { :fresh(fresh_ticks) } else { :ordinary }) }
