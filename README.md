@@ -42,10 +42,17 @@ Where the brief and the ticket were silent:
 - A cart with no open route takes the one with the fewest shut bridges, and queues at the first.
 - A queue pulls over for those whose way is open. Two who wait on one spot lie side by side. A third, such as a boat that's dropped there, may hide one of them, which N and B still reach.
 - Where travelers are close together, a tap goes to the nearest.
+- In a watch, each city gets half of the ordinary travelers, and about three in five are carts. Half of the rush orders are carts.
+- An order that's fresh and still on the way when a watch ends counts as neither home nor spoiled. If two spoil in the last moment, both count.
+- What an order has left is shown rounded down to a tenth of a second. An order or a mark that's out of sight is shown at the board's edge, and R follows that order too.
+- Two watches with the same score are compared by whole seconds of waiting.
+- A watch's number may have spaces round it or zeros before it. Until a reload, the menu offers the number that was last played.
+- A shift's first star is lost only at the bell.
+- On a phone, the page's title is hidden during play, to make room for the desk.
 
 ## The rules that it keeps
 
-These are proved, in site/src/rules. The page can change a game only by `Game.tick`, `Game.tap` and `Game.drop_boat`, and the rules about play are proved of all three. A proof says nothing about a call that panics or never ends.
+These are proved, in site/src/rules. The page can change a game only by `Game.tick`, `Game.tap` and `Game.drop_boat`, and the rules about play are proved of all three, in shifts and watches alike. A proof says nothing about a call that panics or never ends.
 
 | Rule | Claims | Where the proof stops |
 |-|-|-|
@@ -61,6 +68,12 @@ These are proved, in site/src/rules. The page can change a game only by `Game.ti
 | Everyone who has set out is either on the way or counted as home. A traveler is counted just when it reaches the edge of its destination's tile. | town.stet, game.stet | |
 | Each tick charges a city once for each of its own travelers who's waiting. Those are just the ones who don't move between that tick and the next. | town.stet, ledger.stet, game.stet | That they're the ones who are drawn still is only tested, as are the chart, the badges and "Most at once". |
 | A shift ends just when everyone is home, or at the bell. Its result has each city's own waiting, which is greater only for a city that really waited longer, and the number who aren't home. The stars follow the shift's targets, and more waiting never earns more. | game.stet | The words that compare the cities are only tested. Two cities that waited the same whole seconds are a tie. |
+| A rush order starts with 3 s. It loses a tick just when it's waiting, and spoils if it has none left to lose. Its time never goes back up, and a tap or a drop leaves it as it is. | orders.stet, game.stet | The announcement, and what's shown beside an order, are only tested. |
+| An order is counted as fresh just when it gets home unspoiled. Once it's counted as fresh or as spoiled, that never changes. | orders.stet, game.stet | Adding those up, for the score and the spoiled, is only tested. |
+| A watch ends just when three orders have spoiled, twelve are waiting in one city, everyone is home, or the bell rings. The first of those that holds is the reason. | game.stet, ledger.stet | The time of the bell, and the words for each reason, are only tested. |
+| The most urgent order is the fresh one on the way with the least left, and the earliest in a tie. | game.stet | That R and its button follow it is only tested. |
+| In mid-shift, the second or third star is out of reach just when a city has waited past its target. | game.stet | That it then looks lost is only tested. |
+| The best watch is replaced just by a score above 0 that's higher, or equal with less waiting in the slower city. | best.stet | That the page passes each finished watch and no abandoned one, and saves and shows the record, is only tested. |
 | A result changes only its own shift's record, and only if it's a better win. A shift's stars are the most that have been won in it. | best.stet | That the page passes the right shift, and saves and shows its record, is only tested, by winning each shift. |
 
 The compiler also checks that every tap and drop goes through `play.tap`, `play.tap_traveler` or the automatic keeper (app.stet), and that `tick_shift` makes none (play.stet). That only the player's controls call the first two, and that the keeper plays only behind the menu, is only tested.
@@ -69,18 +82,20 @@ These are only tested, too:
 
 - Nobody stops on a bridge, and any jam can be cleared. Travelers go one behind another, and don't wait for oncoming traffic or for the other city's.
 - Three stars can be won in every shift, at a move every second and a half. That's by the automatic keeper that plays behind the menu. No person has tried the targets.
-- What the page draws and says, and what its taps and keys do. The keeper's moves in each shift are made by the keys, with no time taken to pick a boat, and it has to end as the rules alone say.
+- The watch is fair. Over watches 1 to 5, a keeper in keeper.tests that makes a move every second and a half, and sees only those who have set out, averages 20 or more (27.6 today). Tapping all six bridges on a beat of 2 to 15 s averages under 10 (at best 5.8 today), whichever second of the first beat it starts on. No person has tried a watch.
+- A watch's traffic is as described above, and each shift's is what it was before there were watches.
+- What the page draws and says, and what its taps and keys do. The keeper's moves in each shift, and in one whole watch, are made by the keys, with no time taken to pick a boat, and it has to end as the rules alone say.
 
 Two rules are checked as the game runs, and would panic: that an errand joins two different places for the same kind of traffic, and that a route was found.
 
 ## The code
 
-- site/src/rules is the game, in whole numbers, with no vars or views. Start at town.stet.
+- site/src/rules is the game, in whole numbers, with no vars or views. Start at town.stet. The watch's traffic is in watch.stet, and its rush orders are in orders.stet.
 - site/src/picture has the drawings. Each is drawn once for each city, and the lower city is flipped and recolored.
 - site/src/play.stet has the page's state and its clock, and the files beside it have the views. The styles are in site/style.css and site/styles.
 
 It uses Stet's look, icons, dialog, shortcuts and data table. It leaves out three parts that might have fitted:
 
-- Toasts would cover the levers in mid-game, so hints go in a line of their own.
+- Toasts would cover the levers in mid-game, so hints and announcements go in lines of their own.
 - Tooltips need a pointer that rests, and the travelers move.
 - Zoomable zooms at a double tap, which here takes back a swing, and both cities have to stay in view.
