@@ -70,7 +70,7 @@ These are proved, in site/src/rules. The page can change a game only by `Game.ti
 | A shift ends just when everyone is home, or at the bell. Its result has each city's own waiting, which is greater only for a city that really waited longer, and the number who aren't home. The stars follow the shift's targets, and more waiting never earns more. | game.stet | The words that compare the cities are only tested. Two cities that waited the same whole seconds are a tie. |
 | A rush order starts with 3 s. It loses a tick just when it's waiting, and spoils if it has none left to lose. Its time never goes back up, and a tap or a drop leaves it as it is. | orders.stet, game.stet | The announcement, and what's shown beside an order, are only tested. |
 | An order is counted as fresh just when it gets home unspoiled. Once it's counted as fresh or as spoiled, that never changes. | orders.stet, game.stet | Adding those up, for the score and the spoiled, is only tested. |
-| A watch ends just when three orders have spoiled, twelve are waiting in one city, everyone is home, or the bell rings. The first of those that holds is the reason. | game.stet, ledger.stet | The time of the bell, and the words for each reason, are only tested. |
+| A watch ends just when three orders have spoiled, twelve are waiting in one city, everyone is home, or the bell rings. The first of those that holds is the reason. | game.stet, ledger.stet | The words for each reason are only tested. |
 | The most urgent order is the fresh one on the way with the least left, and the earliest in a tie. | game.stet | That R and its button follow it is only tested. |
 | In mid-shift, the second or third star is out of reach just when a city has waited past its target. | game.stet | That it then looks lost is only tested. |
 | The best watch is replaced just by a score above 0 that's higher, or equal with less waiting in the slower city. | best.stet | That the page passes each finished watch and no abandoned one, and saves and shows the record, is only tested. |

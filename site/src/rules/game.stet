@@ -57,7 +57,9 @@ spec fn is_no_fresher(was: Status, now: Status) -> Bool {
 
 pub fn Game.new(duty: Duty) -> Game {
   claim result.duty == duty and result.ticks == 0 and result.town.admitted == 0
-  claim result.arrivals == duty.timetable() and result.orders == Orders(result.arrivals)
+  claim if duty is :shift(chosen) { result.arrivals == shift.timetable(chosen) }
+  claim if duty is :watch(number) { result.arrivals == watch.timetable(number) }
+  claim result.orders == Orders(result.arrivals)
   claim every city: City {
     result.ledger(city).standing == 0 and every mode: Mode { result.ledger(city).ticks(mode) == 0 }
   }
@@ -85,7 +87,8 @@ spec fn Game.has_reached(self, ending: Ending) -> Bool {
     :spoiled => @duty is :watch(_) and @orders.spoiled() >= 3
     :jammed => @duty is :watch(_) and any city: City { @ledger(city).standing >= 12 }
     :everyone_home => @not_home() == 0
-    :bell => @ticks >= @duty.closing_tick()
+    :bell => @ticks
+      >= if @duty is :shift(chosen) { chosen.closing_tick() } else { 345 * ticks_per_second }
   }
 }
 
