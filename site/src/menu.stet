@@ -45,7 +45,7 @@ view WatchForm() {
 
   <form class="watch" aria-label="The Long Watch" on.submit={start()}>
     <b>"The Long Watch"</b>
-    <small>"Get rush orders home fresh. Each spoils if it waits over 3 s."</small>
+    <small>"Get rush orders home fresh. Each spoils if it waits over three seconds."</small>
     if records.best_watch is some(best) {
       <p class="best-watch">"Best score {best.score}, in watch {best.number}"</p>
     }
