@@ -12,6 +12,7 @@ It's written in Stet, and drawn in HTML and SVG. Stet's pages are experimental, 
 
 - **Tap a bridge** in either city to swing both. A pair that's in use lets nobody new on, and swings once it's clear. A second tap takes the first back. The keys are Q W E and A S D.
 - **Tap a boat in still water,** or its pool, to drop it into the other city. The keys are 1 2 3 above, and Z X C below.
+- **U takes back the latest drop,** once, for 3 s of play. The boat returns to the city that it was dropped from, at the spot that it has reached, unless it's at a bridge or home. Nothing is refunded: its waiting stays with the city where it stood, and a rush order keeps just what it has left.
 - **Tap a cart, or any other boat,** to see its route and where it's bound. N and B follow the next traveler and the one before, and F drops the followed boat. R follows the fresh rush order that has the least left.
 - **P pauses.** You can follow travelers in a pause, but can't make a move.
 
@@ -22,14 +23,19 @@ There are four shifts, and each has the same traffic every time. A shift ends wh
 A watch has a number from 1 to 9999, which settles its traffic. Ordinary carts and boats come for five minutes, 30, 40, 50, 60 and then 70 a minute in the two cities together, and the bell is 45 s later. Everything else works as in a shift.
 
 - **A rush order** sets out every 10 s, from 0:10 to 5:00, in Solena and Anelos by turns. It's announced 5 s before, in words and by a mark on the board. Each has a bridge on its way, and none has right of way.
-- **It stays fresh** through 3 s of waiting in all, even out of sight, and spoils at any more. Moving and dropping leave that time as it is. A spoiled order goes on as an ordinary traveler.
+- **It stays fresh** through 3 s of waiting in all, even out of sight, and spoils at any more. Moving, dropping and taking back leave that time as it is. A spoiled order goes on as an ordinary traveler.
 - **The watch ends** at the third spoiled order, when twelve are waiting at once in one city, when everyone is home, or at the bell. If several happen together, the first of those is the reason.
 - **The score** is the orders that got home fresh, including any in the last moment. The browser keeps one best watch: the higher score, and then the less waiting in the slower city. A full tie, a score of 0 or a watch that's abandoned changes nothing.
 
 ### The finer rules
 
+One question is open for the owner:
+
+- **Should a boat that's at a bridge be taken back?** The ticket asks for any spot, but that bridge lies flat in the other city, and may have carts on it. A boat is only ever under a raised bridge, and that rule is kept. So from when a bridge lets the boat in until it has crossed the tile beyond, which takes 1.8 s, U changes nothing and the button is disabled. The 3 s run on, and U works again if the boat is clear in time. A boat that was waiting at a shut bridge usually goes under its reflection as soon as it's dropped, so this is common.
+
 The owner has settled these:
 
+- Exactly 3 s after a drop is still in time to take it back. A pause stops the 3 s, and starting a game forgets the drop. Tapping bridges, following others and a drop that's refused don't use up the chance. A take-back isn't a drop, so it can't be taken back. U does nothing in a pause, or behind the menu.
 - A boat can't be dropped from when a bridge lets it in until it has crossed the tile beyond. So one that sails through the round pool can be dropped for only 0.6 of its 1.8 seconds there. Its white ring shows when.
 - A traveler with a shut bridge on its own way doesn't pass a queue for another bridge. It waits behind that queue, and is counted on the badge of its own bridge, which may be far off.
 - A detour isn't waiting, so a city isn't charged for a cart that's sent the long way round.
@@ -38,6 +44,7 @@ The owner has settled these:
 Where the brief and the ticket were silent:
 
 - A city's waiting is all the time that its carts and boats stand still, including any that are queued out of sight. The total is rounded down to a second, and the comparison and the stars go by that. A dropped boat leaves its waiting with the city where it stood.
+- Dropping a boat back by hand is a new drop, which can be taken back in its turn. Nothing can be taken back once a game has ended.
 - A bridge that has been asked to swing isn't available to anyone who isn't already on it.
 - A cart with no open route takes the one with the fewest shut bridges, and queues at the first.
 - A queue pulls over for those whose way is open. Two who wait on one spot lie side by side. A third, such as a boat that's dropped there, may hide one of them, which N and B still reach.
