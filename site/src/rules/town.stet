@@ -160,6 +160,35 @@ pub spec fn only_drops(before: Town, after: Town, id: Int) -> Bool {
     }
 }
 
+pub fn Town.can_bring_back(self, id: Int) -> Bool {
+  @travelers.any(boat => boat.id == id and boat.can_come_back())
+}
+
+// Moves a boat into the other city, at the spot that it has reached.
+pub fn Town.bring_back(edit self, id: Int) {
+  proved require @can_bring_back(id)
+  claim only_brings_back(old self, self, id)
+
+  index = @travelers.find_where(boat => boat.id == id) else panic("it's on the way")
+  @travelers[index].change_city(shut_bridges(@pairs, :boat, @travelers[index].city.twin()))
+}
+
+// That boat changes cities, and keeps its cargo, its destination and its place on the map. Nobody
+// else changes at all, and nor does any bridge.
+pub spec fn only_brings_back(before: Town, after: Town, id: Int) -> Bool {
+  after.pairs == before.pairs
+    and after.delivered == before.delivered
+    and after.travelers.size == before.travelers.size
+    and every i, was in before.travelers {
+      now = after.travelers[i]
+      if was.id == id {
+        now.city != was.city and is_in_place(was, now) and now.ticks_stood == 0
+      } else {
+        identical(now, was)
+      }
+    }
+}
+
 pub fn Town.tick(edit self) {
   claim empty_pairs_swing(old self, self)
   claim @admitted == old @admitted

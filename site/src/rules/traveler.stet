@@ -72,6 +72,14 @@ pub fn Traveler.can_drop(self) -> Bool {
   @mode() == :boat and Pool.all.any(pool => pool.covers(@tile)) and not @is_at_a_bridge()
 }
 
+// A dropped boat needs no still water to come back, but it still has to be clear of the bridges.
+pub fn Traveler.can_come_back(self) -> Bool {
+  spec is_clear = every bridge: Bridge { not @is_using(bridge) }
+  claim result == (@errand.origin.mode == :boat and is_clear)
+
+  @mode() == :boat and not @is_at_a_bridge()
+}
+
 pub spec fn Traveler.is_at_its_origin(self) -> Bool {
   @tile == @errand.origin.tile and @ahead() == @tile and @ticks_left == 0 and @ticks_stood == 0
 }
