@@ -4,12 +4,17 @@ import ./ledger { Ledger }
 import ./map { Bridge, City, Mode }
 import ./orders { Orders, Status, keeps_time }
 import ./shift { Arrival, Shift, raised_at_start, ticks_per_second }
-import ./town { Town, empty_pairs_swing, only_asks, only_drops }
+import ./town { Town, empty_pairs_swing, only_asks, only_brings_back, only_drops }
 import ./traveler { goes_on }
 import ./watch { spoiled_limit, waiting_limit }
 
 // How long beforehand a rush order is announced.
 const notice_ticks = 5 * ticks_per_second
+
+// How long after a drop it can be taken back.
+const take_back_ticks = 3 * ticks_per_second
+
+data Drop { boat_id: Int, from: City, tick: Int }
 
 pub type Game {
   pub readonly duty: Duty,
@@ -19,6 +24,9 @@ pub type Game {
   arrivals: List<Arrival>,
   above: Ledger = Ledger(:above),
   below: Ledger = Ledger(:below),
+
+  // It's none until there has been a drop, and again once that has been taken back.
+  latest_drop: Drop? = none,
 }
   // However often it's dropped, everyone has the cargo and the destination that it set out with.
   claim @town.admitted <= @arrivals.size
@@ -28,7 +36,7 @@ pub type Game {
     @ticks == old @ticks and @above == old @above and @below == old @below
   }
   // An order's time never goes back up, and once it has been counted it's never counted again. A
-  // tap or a drop leaves it as it is.
+  // tap, a drop or a take-back leaves it as it is.
   claim @orders.statuses.size == @arrivals.size
   claim every id, status in @orders.statuses { (status != :ordinary) == @arrivals[id].is_rush }
   claim every method {
@@ -47,6 +55,13 @@ pub type Game {
     }
   }
   claim every method { @duty == old @duty and @arrivals == old @arrivals }
+  // The latest drop was of a boat, which hasn't been back since. No tap or tick forgets it.
+  claim if @latest_drop is some(latest) {
+    latest.tick <= @ticks and latest.boat_id < @town.admitted and every it in @town.travelers {
+      if it.id == latest.boat_id { it.mode() == :boat and it.city != latest.from }
+    }
+  }
+  claim every method except [drop_boat, take_back] { @latest_drop == old @latest_drop }
 
 spec fn is_no_fresher(was: Status, now: Status) -> Bool {
   match was {
@@ -59,7 +74,7 @@ pub fn Game.new(duty: Duty) -> Game {
   claim result.duty == duty and result.ticks == 0 and result.town.admitted == 0
   claim if duty is :shift(chosen) { result.arrivals == shift.timetable(chosen) }
   claim if duty is :watch(number) { result.arrivals == watch.timetable(number) }
-  claim result.orders == Orders(result.arrivals)
+  claim result.orders == Orders(result.arrivals) and result.latest_drop is none
   claim every city: City {
     result.ledger(city).standing == 0 and every mode: Mode { result.ledger(city).ticks(mode) == 0 }
   }
@@ -145,8 +160,55 @@ pub fn Game.tap(edit self, bridge: Bridge) {
 pub fn Game.drop_boat(edit self, id: Int) -> Bool {
   claim result == any boat in old @town.travelers { boat.id == id and boat.can_drop() }
   claim only_drops((old self).town, @town, id)
+  claim result or @latest_drop == old @latest_drop
+  claim every was in old @town.travelers {
+    if result and was.id == id {
+      @latest_drop == Drop { boat_id: id, from: was.city, tick: @ticks }
+    }
+  }
 
-  @town.drop_boat(id)
+  from = @town.travelers.first_where(it => it.id == id)?.city else return false
+  if not @town.drop_boat(id) { return false }
+  @latest_drop = Drop { boat_id: id, from, tick: @ticks }
+  true
+}
+
+pub fn Game.can_take_back(self) -> Bool {
+  claim result
+    == (@latest_drop is some(latest)
+      and @ticks <= latest.tick + 3 * ticks_per_second
+      and any boat in @town.travelers {
+        boat.id == latest.boat_id and every bridge: Bridge { not boat.is_using(bridge) }
+      })
+
+  latest = @latest_drop else return false
+  @ticks - latest.tick <= take_back_ticks and @town.can_bring_back(latest.boat_id)
+}
+
+// Takes back the latest drop, and returns its boat's id. It's none if that can't be done.
+pub fn Game.take_back(edit self) -> Int? {
+  claim (result is not none) == (old self).can_take_back()
+  claim if result is none { identical(self, old self) }
+  claim if result is some(id) {
+    old @latest_drop is some(latest)
+      and id == latest.boat_id
+      and only_brings_back((old self).town, @town, id)
+      and (any boat in @town.travelers { boat.id == id and boat.city == latest.from })
+      and @latest_drop is none
+  }
+
+  // No boat comes up inside a bridge, or among the carts on one.
+  claim every boat in @town.travelers {
+    if result == boat.id {
+      every bridge: Bridge { bridge.tile != boat.tile }
+    }
+  }
+
+  latest = @latest_drop else return none
+  if not @can_take_back() { return none }
+  @town.bring_back(latest.boat_id)
+  @latest_drop = none
+  latest.boat_id
 }
 
 pub fn Game.tick(edit self) {
@@ -228,6 +290,7 @@ spec fn has_only_admitted(before: Game, after: Game) -> Bool {
   (after.duty, after.ticks, after.arrivals, after.above, after.below)
       == (before.duty, before.ticks, before.arrivals, before.above, before.below)
     and after.orders == before.orders
+    and after.latest_drop == before.latest_drop
     and after.town.delivered == before.town.delivered
     and (every bridge: Bridge { after.town.pair(bridge) == before.town.pair(bridge) })
     and earlier.size <= all.size

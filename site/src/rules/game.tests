@@ -248,7 +248,86 @@ test "no queue ends a shift" {
   expect game.ending() == :bell and game.ledger(:below).standing == 15
 }
 
-type Step = tap(Bridge) | drop(pool: map.Pool, city: City) | run(ticks: u8)
+// Runs to that tick, drops the pool's boat, and returns its id.
+fn drop_at(edit game: Game, tick: Int, pool: map.Pool, city: City) -> Int {
+  run(edit game, tick - game.ticks)
+  id = game.town.first_in_pool(pool, city) else panic("the pool has a boat")
+  expect game.drop_boat(id)
+  id
+}
+
+fn is_refused(game: Game) -> Bool {
+  var tried = copy game
+  not game.can_take_back() and tried.take_back() is none and tried == game
+}
+
+test "a drop can be taken back once, through exactly 3 s" {
+  later = each(0, 40, 60, 61)
+  var game = Game(:shift(:market_day))
+  expect is_refused(game)
+  id = drop_at(edit game, 180, :west, :above)
+  run(edit game, later)
+  if later <= 60 { expect game.take_back() == id }
+  expect is_refused(game)
+  expect game.town.travelers.first_where(it => it.id == id)?.city
+    == if later <= 60 { City.above } else { City.below }
+}
+
+test "dropping a boat back by hand is a new drop, with 3 s of its own" {
+  var game = game_of([journey(:above, :west_sea, :east_sea)])
+  expect drop_at(edit game, 80, :west, :above) == drop_at(edit game, 100, :west, :below)
+  run(edit game, 60)
+  expect game.take_back() == 0 and game.town.travelers[0].city == :below and is_refused(game)
+}
+
+test "a boat that's at a bridge isn't taken back, but can be once it's clear, until it's home" {
+  var game = Game(:shift(:market_day))
+  id = drop_at(edit game, 240, :basin, :below)
+  for _ in 0..36 {
+    game.tick()
+    expect game.town.is_in_use(:clock) and is_refused(game)
+  }
+
+  for _ in 0..12 {
+    game.tick()
+    var tried = copy game
+    expect tried.take_back() == id
+    run(edit tried, 289 - tried.ticks)
+    expect tried.town.delivered == 2
+  }
+
+  game.tick()
+  expect game.town.delivered == 2 and is_refused(game)
+}
+
+test "the 3 s run on while a boat is at a bridge" {
+  var game = game_of([journey(:below, :west_sea, :windmill)])
+  _ = drop_at(edit game, 73, :west, :below)
+  run(edit game, 23)
+  expect game.can_take_back()
+  run(edit game, 36)
+  expect is_refused(game)
+  game.tick()
+  expect game.ticks == 73 + 60 and game.can_take_back()
+  game.tick()
+  expect not game.town.is_in_use(:eel) and is_refused(game)
+}
+
+test "a take-back refunds nothing, to a city or to an order" {
+  var game = Game(:watch(7))
+  game.tap(:crown)
+  id = drop_at(edit game, 265, :basin, :above)
+  expect game.orders.ticks_left(id) == 60
+  run(edit game, 27)
+  expect game.town.travelers.any(it => (it.id, it.city, it.ticks_stood) == (id, :below, 20))
+
+  before = copy game
+  expect game.take_back() == id and game.orders.ticks_left(id) == 40
+  expect game.ledger(:below).ticks(:boat) >= 20
+  expect game == Game { ..before, town: game.town, latest_drop: none }
+}
+
+type Step = tap(Bridge) | drop(pool: map.Pool, city: City) | take_back | run(ticks: u8)
 
 test "the score and the spoiled agree with a stopwatch on each order" (
   number: watch.WatchNumber,
@@ -261,6 +340,7 @@ test "the score and the spoiled agree with a stopwatch on each order" (
       :drop(pool, city) => if game.town.first_in_pool(pool, city) is some(id) {
         expect game.drop_boat(id)
       }
+      :take_back => _ = game.take_back()
       :run(ticks) => for _ in 0..ticks {
         if game.is_over() { break }
         game.tick()
