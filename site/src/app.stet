@@ -11,6 +11,9 @@ import ./verdict { Verdict }
 claim never uses Game.tap except [play.tap, keeper.play_tick]
 claim never uses Game.drop_boat except [play.tap_traveler, keeper.play_tick]
 
+// The automatic keeper takes nothing back.
+claim never uses Game.take_back except [play.take_back]
+
 view Page() {
   <main class="dark" id="top" on.keydown={keyboard.press(event)}>
     <h1>"The City " <span>"and Its Reflection"</span></h1>

@@ -72,7 +72,7 @@ test "at 390 by 800, all that's needed in a shift or a watch shows without scrol
   wait(16s)
 
   var parts: List<Text> = [".stage", ".levers", ".total.above", ".total.below", ".desk > header"]
-  if is_watch { parts += [".counts", ".announcement.due"] }
+  parts += if is_watch { [".counts", ".announcement.due"] } else { [".goals", ".progress"] }
   for part in parts { expect is_in_view(tab, css(part), 800) }
 
   expect not tab.overflows_horizontally(css("html"))
@@ -83,6 +83,19 @@ test "on the narrowest phone, the pool buttons keep clear of each other" {
   tab.resize(320, 568)
   west = tab.bounding_box("Drop a boat from the West pool below")
   expect west.x + west.width <= tab.bounding_box("Drop a boat from the Round pool above").x
+}
+
+test "in a watch, Take back is beside Drop, and the row of buttons is no taller or wider for it" {
+  set_time_limit(2m)
+  tab = start_watch(7)
+  for (width, height) in [(1280, 800), (390, 800), (320, 568)] {
+    tab.resize(width, height)
+    drop = tab.bounding_box("Drop the followed boat")
+    take_back = tab.bounding_box("Take back the latest drop")
+    expect take_back.y == drop.y and 0.0 < take_back.x - drop.x - drop.width < 8.0
+    expect tab.bounding_box(css(".follows")).height < 36.0
+    expect not tab.overflows_horizontally(css(".follows"))
+  }
 }
 
 test "on a phone that's on its side, a watch's result and its buttons are in view" {

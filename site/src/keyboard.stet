@@ -27,6 +27,7 @@ pub table follow_key(direction: Direction) -> Str {
 }
 
 pub const drop_key = "f"
+pub const take_back_key = "u"
 pub const urgent_key = "r"
 
 type Order =
@@ -35,6 +36,7 @@ type Order =
   | follow(Direction)
   | follow_urgent
   | drop_followed
+  | take_back
   | pause
 
 var listener = shortcuts.Listener()
@@ -43,6 +45,7 @@ fn commands() -> List<Command<Order>> {
   var all: List<Command<Order>> = [
     Command { id: Order.pause, label: "Pause", keys: "p" },
     Command { id: Order.drop_followed, label: "Drop", keys: drop_key },
+    Command { id: Order.take_back, label: "Take back", keys: take_back_key },
     Command { id: Order.follow_urgent, label: "Rush", keys: urgent_key },
   ]
   for direction in Direction.all {
@@ -76,6 +79,7 @@ pub fn press(event: KeyEvent) {
     :follow(direction) => play.follow_another(direction)
     :follow_urgent => play.follow_urgent()
     :drop_followed => play.tap_followed()
+    :take_back => play.take_back()
     :pause => play.toggle_pause()
   }
 }

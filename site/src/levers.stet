@@ -19,6 +19,7 @@ pub view Levers() {
       <FollowButton direction={:next} title="Next"/>
       if play.current.duty is :watch(_) { <FollowUrgentButton/> }
       <DropFollowedButton/>
+      <TakeBackButton/>
     </div>
   </div>
 }
@@ -98,5 +99,17 @@ view DropFollowedButton() {
   >
     "Drop"
     <KeyCaps keys={keyboard.drop_key}/>
+  </button>
+}
+
+view TakeBackButton() {
+  <button
+    class="plain follow"
+    aria-label="Take back the latest drop"
+    aria-disabled={play.phase != :playing or not play.current.can_take_back()}
+    on.click={play.take_back()}
+  >
+    "Take back"
+    <KeyCaps keys={keyboard.take_back_key}/>
   </button>
 }

@@ -28,7 +28,7 @@ pub var between_ticks = 0.0
 pub data Splash { number: Int, boat_id: Int, position: Point }
 
 pub var splashes: List<Splash> = []
-var drops = 0
+var splash_count = 0
 
 // The traveler whose errand and route are shown, for as long as it's on its way.
 var followed_id: Int? = none
@@ -63,6 +63,7 @@ fn tick_shift() {
   // value.
   claim never uses Game.tap except [demonstration]
   claim never uses Game.drop_boat except [demonstration]
+  claim never uses Game.take_back
 
   @current.tick()
   if @current.is_over() { finish() }
@@ -127,13 +128,14 @@ pub fn follow_another(direction: Direction) {
 // Follows a traveler, and drops it if it's a boat in still water.
 pub fn tap_traveler(id: Int) {
   follow(id)
-  if @is_running and @current.drop_boat(id) and @followed is some(boat) {
-    @drops += 1
-    show_splash(Splash {
-      number: @drops,
-      boat_id: id,
-      position: pose_of(boat, @between_ticks).position,
-    })
+  if @is_running and @current.drop_boat(id) { splash_followed() }
+}
+
+// The boat splashes and is followed, as at a drop. The drops behind the menu can't be taken back.
+pub fn take_back() {
+  if @phase == :playing and @current.take_back() is some(id) {
+    follow(id)
+    splash_followed()
   }
 }
 
@@ -143,6 +145,16 @@ pub fn tap_followed() {
 
 pub fn tap_pool(pool: Pool, city: City) {
   if @current.town.first_in_pool(pool, city) is some(id) { tap_traveler(id) }
+}
+
+fn splash_followed() {
+  boat = @followed else panic("a boat that changes cities is followed")
+  @splash_count += 1
+  show_splash(Splash {
+    number: @splash_count,
+    boat_id: boat.id,
+    position: pose_of(boat, @between_ticks).position,
+  })
 }
 
 action show_splash(splash: Splash) {

@@ -60,8 +60,10 @@
 .drops .name { grid-area: name; font-size: 0.75rem; }
 .drops small { grid-area: city; color: var(--quiet); font-size: 0.68rem; }
 .drops .shortcut { grid-area: key; }
-.drops kbd { height: auto; line-height: 1; }
+:is(.drops, .follow) kbd { height: auto; line-height: 1; }
 .follows { display: flex; grid-column: 1 / -1; gap: inherit; }
-.follow { display: flex; flex: auto; align-items: center; justify-content: center; gap: 0.3rem; min-height: 2.2rem; padding: 0; font-size: 0.8rem; }
+
+/* Each key goes below its name, so that a watch's five buttons fit in one row. */
+.follow { display: flex; flex: auto; flex-direction: column; align-items: center; justify-content: center; gap: 0.1rem; min-height: 2.2rem; padding: 0; font-size: 0.8rem; line-height: 1.15; }
 .levers button[aria-disabled="true"] { opacity: 0.55; }
 .drops button[aria-disabled="false"] { border-color: var(--tone); }
