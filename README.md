@@ -55,11 +55,11 @@ Where the brief and the ticket were silent:
 - Two watches with the same score are compared by whole seconds of waiting.
 - A watch's number may have spaces round it or zeros before it. Until a reload, the menu offers the number that was last played.
 - A shift's first star is lost only at the bell.
-- On a phone, the page's title is hidden during play, to make room for the desk.
+- On a phone, the page's title is hidden during play, to make room for the desk. No button shows its key there.
 
 ## The rules that it keeps
 
-These are proved, in site/src/rules. The page can change a game only by `Game.tick`, `Game.tap` and `Game.drop_boat`, and the rules about play are proved of all three, in shifts and watches alike. A proof says nothing about a call that panics or never ends.
+These are proved, in site/src/rules. The page can change a game only by `Game.tick`, `Game.tap`, `Game.drop_boat` and `Game.take_back`, and the rules about play are proved of all four, in shifts and watches alike. A proof says nothing about a call that panics or never ends.
 
 | Rule | Claims | Where the proof stops |
 |-|-|-|
@@ -70,12 +70,13 @@ These are proved, in site/src/rules. The page can change a game only by `Game.ti
 | A tick keeps each traveler in its city. It goes on across its tile, and at the far edge it may take one step of its route. A tap on a bridge moves nobody. | town.stet, game.stet | |
 | At its turn in a tick, a traveler stands only before a shut bridge, or else clear of the bridges and behind someone who's going the same way in its city. | queueing.stet, town.stet | That's proved of one turn, and not of the whole tick. How close the other has to be is only tested. So is that queues clear, and no proof says that anyone gets home. |
 | A boat can be dropped just when it's in still water and clear of the bridges. It keeps its cargo, its destination, its tile and how far across that it is. Nobody else changes. | traveler.stet, town.stet, game.stet | Which tiles are still water, and that the pools are drawn there, is only tested. |
+| A drop can be taken back just when it's the latest, it hasn't been taken back, at most 3 s of play have passed, and its boat is on the way and clear of the bridges. The boat returns to the city that it was dropped from, with its cargo, its destination, its tile and how far across that it is. Nobody else changes, and nor does any bridge or either city's waiting. A take-back that's refused changes nothing. | traveler.stet, town.stet, game.stet | That a pause stops the 3 s, that U does nothing there or behind the menu, the button, the splash and the following are only tested. |
 | A pool picks one of its own boats that has stood longest, if it has any that can drop. | town.stet | That each control asks the right pool is only tested. |
 | Travelers set out in the timetable's order, from their origins, as soon as they're due and no sooner. | game.stet | What's in a timetable, and that it's in order of time, are only tested. |
 | Everyone who has set out is either on the way or counted as home. A traveler is counted just when it reaches the edge of its destination's tile. | town.stet, game.stet | |
 | Each tick charges a city once for each of its own travelers who's waiting. Those are just the ones who don't move between that tick and the next. | town.stet, ledger.stet, game.stet | That they're the ones who are drawn still is only tested, as are the chart, the badges and "Most at once". |
 | A shift ends just when everyone is home, or at the bell. Its result has each city's own waiting, which is greater only for a city that really waited longer, and the number who aren't home. The stars follow the shift's targets, and more waiting never earns more. | game.stet | The words that compare the cities are only tested. Two cities that waited the same whole seconds are a tie. |
-| A rush order starts with 3 s. It loses a tick just when it's waiting, and spoils if it has none left to lose. Its time never goes back up, and a tap or a drop leaves it as it is. | orders.stet, game.stet | The announcement, and what's shown beside an order, are only tested. |
+| A rush order starts with 3 s. It loses a tick just when it's waiting, and spoils if it has none left to lose. Its time never goes back up, and a tap, a drop or a take-back leaves it as it is. | orders.stet, game.stet | The announcement, and what's shown beside an order, are only tested. |
 | An order is counted as fresh just when it gets home unspoiled. Once it's counted as fresh or as spoiled, that never changes. | orders.stet, game.stet | Adding those up, for the score and the spoiled, is only tested. |
 | A watch ends just when three orders have spoiled, twelve are waiting in one city, everyone is home, or the bell rings. The first of those that holds is the reason. | game.stet, ledger.stet | The words for each reason are only tested. |
 | The most urgent order is the fresh one on the way with the least left, and the earliest in a tie. | game.stet | That R and its button follow it is only tested. |
@@ -83,7 +84,7 @@ These are proved, in site/src/rules. The page can change a game only by `Game.ti
 | The best watch is replaced just by a score above 0 that's higher, or equal with less waiting in the slower city. | best.stet | That the page passes each finished watch and no abandoned one, and saves and shows the record, is only tested. |
 | A result changes only its own shift's record, and only if it's a better win. A shift's stars are the most that have been won in it. | best.stet | That the page passes the right shift, and saves and shows its record, is only tested, by winning each shift. |
 
-The compiler also checks that every tap and drop goes through `play.tap`, `play.tap_traveler` or the automatic keeper (app.stet), and that `tick_shift` makes none (play.stet). That only the player's controls call the first two, and that the keeper plays only behind the menu, is only tested.
+The compiler also checks that every tap and drop goes through `play.tap`, `play.tap_traveler` or the automatic keeper, that every take-back goes through `play.take_back` (app.stet), and that `tick_shift` makes none of these (play.stet). That only the player's controls call those three functions, and that the keeper plays only behind the menu, is only tested.
 
 These are only tested, too:
 
