@@ -59,36 +59,40 @@ Where the brief and the ticket were silent:
 
 ## The rules that it keeps
 
-These are proved, in site/src/rules. The page can change a game only by `Game.tick`, `Game.tap`, `Game.drop_boat` and `Game.take_back`, and the rules about play are proved of all four, in shifts and watches alike. A proof says nothing about a call that panics or never ends.
+The rules in this table are proved, in site/src/rules, of shifts and watches alike. A game moves in ticks, twenty to the second, and changes only by a tick, a tap on a bridge, a drop or a take-back. The proofs share three gaps:
 
-| Rule | Claims | Where the proof stops |
+- **They stop at the page.** What it draws, says and saves is only tested. So are its clock, its pause, and that each control makes the right move.
+- **They don't say that anyone gets home.** That queues clear is only tested.
+- **They say nothing about a call that panics or never ends.**
+
+| Rule | Claims | Where else the proof stops |
 |-|-|-|
 | Of each pair of bridges, at most one is open to boats. It lets boats in just when its reflection lets carts on. | pair.stet | |
-| Neither bridge of a pair moves while either is in use. Only a tap asks a pair to swing, and it then moves at each tick that finds it empty. | town.stet, game.stet | That "in use" covers whoever is drawn touching a bridge is only tested. |
-| A cart is only ever on a bridge that lies flat, and a boat under one that's fully raised. So the two never meet. | town.stet | The same. |
-| Every route is planned for the bridges as they are now, in the traveler's own city. If any way to the destination is open, the route is open too, and no open way is shorter. | route.stet, map.stet, town.stet | That the search ends and finds a route is only tested, from every street or water tile and with every set of shut bridges. |
-| A tick keeps each traveler in its city. It goes on across its tile, and at the far edge it may take one step of its route. A tap on a bridge moves nobody. | town.stet, game.stet | |
-| At its turn in a tick, a traveler stands only before a shut bridge, or else clear of the bridges and behind someone who's going the same way in its city. | queueing.stet, town.stet | That's proved of one turn, and not of the whole tick. How close the other has to be is only tested. So is that queues clear, and no proof says that anyone gets home. |
-| A boat can be dropped just when it's in still water and clear of the bridges. It keeps its cargo, its destination, its tile and how far across that it is. Nobody else changes. | traveler.stet, town.stet, game.stet | Which tiles are still water, and that the pools are drawn there, is only tested. |
-| A drop can be taken back just when it's the latest, it hasn't been taken back, at most 3 s of play have passed, and its boat is on the way and clear of the bridges. The boat returns to the city that it was dropped from, with its cargo, its destination, its tile and how far across that it is. Nobody else changes, and nor does any bridge or either city's waiting. A take-back that's refused changes nothing. | traveler.stet, town.stet, game.stet | That a pause stops the 3 s, that U does nothing there or behind the menu, the button, the splash and the following are only tested. |
-| A pool picks one of its own boats that has stood longest, if it has any that can drop. | town.stet | That each control asks the right pool is only tested. |
-| Travelers set out in the timetable's order, from their origins, as soon as they're due and no sooner. | game.stet | What's in a timetable, and that it's in order of time, are only tested. |
-| Everyone who has set out is either on the way or counted as home. A traveler is counted just when it reaches the edge of its destination's tile. | town.stet, game.stet | |
-| Each tick charges a city once for each of its own travelers who's waiting. Those are just the ones who don't move between that tick and the next. | town.stet, ledger.stet, game.stet | That they're the ones who are drawn still is only tested, as are the chart, the badges and "Most at once". |
-| A shift ends just when everyone is home, or at the bell. Its result has each city's own waiting, which is greater only for a city that really waited longer, and the number who aren't home. The stars follow the shift's targets, and more waiting never earns more. | game.stet | The words that compare the cities are only tested. Two cities that waited the same whole seconds are a tie. |
-| A rush order starts with 3 s. It loses a tick just when it's waiting, and spoils if it has none left to lose. Its time never goes back up, and a tap, a drop or a take-back leaves it as it is. | orders.stet, game.stet | The announcement, and what's shown beside an order, are only tested. |
-| An order is counted as fresh just when it gets home unspoiled. Once it's counted as fresh or as spoiled, that never changes. | orders.stet, game.stet | Adding those up, for the score and the spoiled, is only tested. |
-| A watch ends just when three orders have spoiled, twelve are waiting in one city, everyone is home, or the bell rings. The first of those that holds is the reason. | game.stet, ledger.stet | The words for each reason are only tested. |
-| The most urgent order is the fresh one on the way with the least left, and the earliest in a tie. | game.stet | That R and its button follow it is only tested. |
-| In mid-shift, the second or third star is out of reach just when a city has waited past its target. | game.stet | That it then looks lost is only tested. |
-| The best watch is replaced just by a score above 0 that's higher, or equal with less waiting in the slower city. | best.stet | That the page passes each finished watch and no abandoned one, and saves and shows the record, is only tested. |
-| A result changes only its own shift's record, and only if it's a better win. A shift's stars are the most that have been won in it. | best.stet | That the page passes the right shift, and saves and shows its record, is only tested, by winning each shift. |
+| Neither bridge of a pair moves while either is in use. Only a tap asks a pair to swing, and it then moves whenever it's empty. A cart is only ever on a flat bridge, and a boat under a fully raised one, so the two never meet. | town.stet, game.stet | That "in use" covers everyone who's touching a bridge is only tested. |
+| A route goes by the bridges as they are now, in the traveler's own city. If any way is open, it's the shortest open way. | route.stet, map.stet, town.stet | It's the shortest from the tile ahead, which a traveler always enters before it turns round. That a route is always found is only tested. |
+| A traveler follows its route a tile at a time. Only a drop or a take-back changes its city, and a tap on a bridge moves nobody. | town.stet, game.stet | |
+| A traveler stops only before a shut bridge, or else clear of the bridges, for someone in its city who's further along its route. | queueing.stet, town.stet | That's proved of each traveler's move, and not of a whole tick. How close the other has to be is only tested. The rule lets two carts wait for each other, and they sometimes do: see REVIEWS.md. |
+| A boat can be dropped just when it's in still water and clear of the bridges. It keeps its cargo, its destination and its spot. Nobody else changes. | traveler.stet, town.stet, game.stet | Which tiles are still water is only tested. |
+| Only the latest drop can be taken back, and only once. That works just when at most 3 s have passed, and the boat is neither home nor at a bridge. A refusal changes nothing. | traveler.stet, town.stet, game.stet | It's the page that refuses in a pause, behind the menu and after a game has ended. The last of those has no test. |
+| A take-back returns the boat to the city that it was dropped from, with its cargo, its destination and its spot. No other traveler or bridge changes, and nor does either city's waiting. | town.stet, game.stet | |
+| Of the boats that can drop from a pool, the pool picks the one that has stood longest since it last moved or changed cities. | town.stet | |
+| Travelers set out from their origins in the timetable's order, as soon as they're due and no sooner. | game.stet | What's in a timetable, and that it's in order of time, are only tested. |
+| Everyone who has set out is either on the way or home. A traveler is home just when it reaches its destination. | town.stet, game.stet | |
+| A city is charged for all the time that its own travelers stand still, and for no other. | town.stet, ledger.stet, game.stet | The chart, the badges and "Most at once" are only tested. |
+| A shift ends just when everyone is home, or at the bell. Its result gives each city's waiting, and how many aren't home. A city's figure is the greater only if it really waited longer. | game.stet | Waiting is compared in whole seconds, here and for stars and records. |
+| The stars follow the shift's targets, and more waiting never earns more. In mid-shift, the second or third is out of reach just when a city has waited past its target. | game.stet | |
+| A rush order starts with 3 s. It loses time just while it's waiting, and spoils if it waits with none left. Its time never goes back up, and a tap, a drop or a take-back leaves it as it is. | orders.stet, game.stet | When it's announced is only tested. |
+| An order scores just when it gets home unspoiled. Once it has scored or spoiled, that never changes. | orders.stet, game.stet | Adding up the score is only tested. |
+| A watch ends just when three orders have spoiled, twelve are waiting in one city, everyone is home, or the bell rings. The first of those that holds is the reason. | game.stet, ledger.stet | Counting the spoiled orders is only tested. |
+| The most urgent order is the fresh one on the way with the least left, and the earliest in a tie. | game.stet | Looking up what each has left is only tested. |
+| The best watch is replaced just by a higher score, or by an equal one with less waiting in the slower city. A score of 0 never counts. | best.stet | That every finished watch is entered, and no abandoned one, is only tested. |
+| A result changes only its own shift's record, and only if it's a better win. A shift's stars are the most that have been won in it. | best.stet | That each result is entered under the right shift is only tested. |
 
-The compiler also checks that every tap and drop goes through `play.tap`, `play.tap_traveler` or the automatic keeper, that every take-back goes through `play.take_back` (app.stet), and that `tick_shift` makes none of these (play.stet). That only the player's controls call those three functions, and that the keeper plays only behind the menu, is only tested.
+The compiler also checks that a shift's or a watch's clock makes no move for you (play.stet). Every move goes through one of the page's three functions for them, or is a tap or a drop by the automatic keeper (app.stet). That only your controls call those functions, and that the keeper plays only behind the menu, is only tested.
 
 These are only tested, too:
 
-- Nobody stops on a bridge, and any jam can be cleared. Travelers go one behind another, and don't wait for oncoming traffic or for the other city's.
+- Nobody stops on a bridge, and any jam can be cleared. Travelers go one behind another, and don't wait for oncoming traffic or for the other city's. The tests miss the case in REVIEWS.md, where two carts have to turn round at once.
 - Three stars can be won in every shift, at a move every second and a half. That's by the automatic keeper that plays behind the menu. No person has tried the targets.
 - The watch is fair. Over watches 1 to 5, a keeper in keeper.tests that makes a move every second and a half, and sees only those who have set out, averages 20 or more (27.6 today). Tapping all six bridges on a beat of 2 to 15 s averages under 10 (at best 5.8 today), whichever second of the first beat it starts on. No person has tried a watch.
 - A watch's traffic is as described above, and each shift's is what it was before there were watches.
