@@ -26,3 +26,41 @@ Both were seen in Chromium, and run on to the bell by the rules alone. It's rare
 - The timetables of all 9,999 watches, for their counts and the times of their orders.
 - Odd watch numbers, Caps Lock, double clicks, full storage, the keys after a result, and small and large fingers on the middle of each waiting traveler on a phone.
 - Frequent random drops often put three boats on one spot. README.md allows for that, and it isn't listed above, since N and B go through everyone.
+
+## 2027-01-08, a second review, of aff37d9
+
+Three bugs were found, and each loses a mouse click without a sign. All were seen in Chromium at 1280 by 800, on the built site. The button is held for 0.1 s, as in an ordinary click, and the mouse stays still. The code hasn't changed since the review above, so its bug is still open.
+
+### Bug 1: a click on a pool drops nothing if the boat sails under the pointer
+
+- **Input.** In Market Day, click the middle of Solena's west pool, pressing at 9.15 s and letting go at 9.25 s. The boat of lemons is crossing it, and has its white ring from 8.6 s to past 10.3 s.
+- **Right answer.** The lemons drop into Anelos. README.md says "Tap a boat in still water, or its pool, to drop it", and the same click does that at 9.1 s or at 9.25 s.
+- **What it did.** Nothing dropped, and the lemons stayed in Solena. The click is also lost at 9.2 s, and at 9.75 s, as the boat leaves the pointer. That's 3 of the 34 moments tried while it could be dropped.
+- **A second input.** At 9.5 s, click just ahead of its bow, at (316, 407) in the picture. The lemons sail out of the pool, still in Solena. A finger there does drop them.
+
+### Bug 2: a click on a lever's "Changing" is lost if the swing ends during it
+
+- **Input.** In First Light, press E at the start. At 0.7 s, press the mouse on the word "Changing" on Glass's lever, and let go at 0.8 s.
+- **Right answer.** Glass swings back, and the lever ends at "Anelos's boats". README.md says "A second tap takes the first back". The same click does that at 0.65 s or at 0.8 s, or on the word "Glass", and so does a finger.
+- **What it did.** Glass stayed raised in Solena, and the lever ended at "Solena's boats". On the real clock, with the button held for 0.15 s, five clicks of five were lost.
+
+### Bug 3: a click on a bridge just after a drop can follow some other boat
+
+- **Input.** In Spring Tide, rest the mouse on the middle of Solena's Crown Bridge. At 40 s press 2, and press the mouse 60 to 90 ms later, while the dropped tulips are turning over.
+- **Right answer.** The tulips drop and are followed, and Crown swings, as it does for a click after 30 ms or 110 ms.
+- **What it did.** The tulips dropped, but Crown didn't swing, and the page followed the boat of lemons that waits on the bridge's harbor side. It takes a key and a click almost together, so it's the rarest of the three.
+
+### For the owner to decide
+
+1. **Two thumbs at once swing nothing.** At 390 by 800, touch Mill and then Glass, with the two touches overlapping by 20 ms. Neither swings, on the board or on the levers. One after the other, both do. Plain buttons act like that too, but this is a game of quick taps. Touch was emulated.
+2. **The keys go by letter, and not by place.** With a Russian layout, the key in E's place does nothing. With a French one, 1 needs Shift. Shift with W does nothing, either.
+3. **A pause loses the keyboard's place.** Give a lever the focus, and press P twice. Nothing has the focus afterward, so whoever plays by Tab and Enter has to find the lever again while the clock runs.
+4. **In a laptop's short window, Take back is below the fold.** In a watch at 1366 by 650, the row that has Rush, Drop and Take back ends 702 px down. It fits at 1280 by 720, and the keys work in both.
+
+### What else was tried, with nothing wrong
+
+- All four shifts and four watches on the page, by random keys. Each of 10,240 drawn routes was as good as a separate search found from the tile ahead, by the bridges as the page gave them. The captions matched the travelers, the badges matched the levers, N reached everyone in sight, and 83 drops by F kept their cargo, destination and spot.
+- U and its button just after a watch had ended, within 3 s of a drop. README.md says that this has no test. Both changed nothing.
+- A shift and a watch that were finished together in two tabs, and both records showed in each. Storage that's blocked, where the page plays on and says that it couldn't save. Leaving in mid-shift, and coming back by Back.
+- Sixteen window sizes from 320 by 568 to 3440 by 1300, none of which scrolled sideways, and a tap on a boat on a phone that's scrolled.
+- An hour of play behind the menu, on a fast clock, with the heap under 4 MB and the count of elements steady. With 75 travelers in sight in a neglected Lantern Feast, a frame's script took 3 ms, and a tap's 9 ms.
