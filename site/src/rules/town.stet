@@ -202,6 +202,9 @@ pub fn Town.tick(edit self) {
   // Whoever isn't on the way across a tile is waiting, and nobody else is.
   claim every now in @travelers { now.is_waiting() == (now.ticks_left == 0) }
 
+  // With no circles, every queue leads up to a shut bridge, or to someone who's free to move.
+  claim queueing.has_no_circle(@travelers)
+
   @swing_bridges()
   spec informed = @travelers
   for index in 0..@travelers.size {
