@@ -48,6 +48,7 @@ Where the brief and the ticket were silent:
 - A bridge that has been asked to swing isn't available to anyone who isn't already on it.
 - A cart with no open route takes the one with the fewest shut bridges, and queues at the first.
 - A queue pulls over for those whose way is open. Two who wait on one spot lie side by side. A third, such as a boat that's dropped there, may hide one of them, which N and B still reach.
+- Whoever would close a circle of waiting goes on instead. So two carts that have to turn round into each other's places swap them.
 - Where travelers are close together, a tap goes to the nearest.
 - In a watch, each city gets half of the ordinary travelers, and about three in five are carts. Half of the rush orders are carts.
 - An order that's fresh and still on the way when a watch ends counts as neither home nor spoiled. If two spoil in the last moment, both count.
@@ -71,7 +72,8 @@ The rules in this table are proved, in site/src/rules, of shifts and watches ali
 | Neither bridge of a pair moves while either is in use. Only a tap asks a pair to swing, and it then moves whenever it's empty. A cart is only ever on a flat bridge, and a boat under a fully raised one, so the two never meet. | town.stet, game.stet | That "in use" covers everyone who's touching a bridge is only tested. |
 | A route goes by the bridges as they are now, in the traveler's own city. If any way is open, it's the shortest open way. | route.stet, map.stet, town.stet | It's the shortest from the tile ahead, which a traveler always enters before it turns round. That a route is always found is only tested. |
 | A traveler follows its route a tile at a time. Only a drop or a take-back changes its city, and a tap on a bridge moves nobody. | town.stet, game.stet | |
-| A traveler stops only before a shut bridge, or else clear of the bridges, for someone in its city who's further along its route. | queueing.stet, town.stet | That's proved of each traveler's move, and not of a whole tick. How close the other has to be is only tested. The rule lets two carts wait for each other, and they sometimes do: see REVIEWS.md. |
+| A traveler stops only before a shut bridge, or else clear of the bridges and just behind someone in its city. Before an open bridge, that can be anyone from there to the next shut one. With an open route, it stops only for someone who's moving. | queueing.stet, town.stet | That's proved of each traveler's move, and not of a whole tick, so a queue can take a tick for each traveler to start up. How many it takes to fill the room beyond a bridge is only tested. |
+| No tick leaves travelers queued for each other in a circle, however long. | queueing.stet, town.stet | That nobody else leaves a queue early is only tested. |
 | A boat can be dropped just when it's in still water and clear of the bridges. It keeps its cargo, its destination and its spot. Nobody else changes. | traveler.stet, town.stet, game.stet | Which tiles are still water is only tested. |
 | Only the latest drop can be taken back, and only once. That works just when at most 3 s have passed, and the boat is neither home nor at a bridge. A refusal changes nothing. | traveler.stet, town.stet, game.stet | It's the page that refuses in a pause, behind the menu and after a game has ended. The last of those has no test. |
 | A take-back returns the boat to the city that it was dropped from, with its cargo, its destination and its spot. No other traveler or bridge changes, and nor does either city's waiting. | town.stet, game.stet | |
@@ -92,7 +94,7 @@ The compiler also checks that a shift's or a watch's clock makes no move for you
 
 These are only tested, too:
 
-- Nobody stops on a bridge, and any jam can be cleared. Travelers go one behind another, and don't wait for oncoming traffic or for the other city's. The tests miss the case in REVIEWS.md, where two carts have to turn round at once.
+- Nobody stops on a bridge, and any jam can be cleared. Travelers go one behind another, and don't wait for oncoming traffic or for the other city's. Once the traffic has settled, every queue leads up to a shut bridge.
 - Three stars can be won in every shift, at a move every second and a half. That's by the automatic keeper that plays behind the menu. No person has tried the targets.
 - The watch is fair. Over watches 1 to 5, a keeper in keeper.tests that makes a move every second and a half, and sees only those who have set out, averages 20 or more (27.6 today). Tapping all six bridges on a beat of 2 to 15 s averages under 10 (at best 5.8 today), whichever second of the first beat it starts on. No person has tried a watch.
 - A watch's traffic is as described above, and each shift's is what it was before there were watches.

@@ -210,6 +210,7 @@ pub fn Town.tick(edit self) {
   for index in 0..@travelers.size {
     invariant every i in 0..index { has_had_its_turn((old @travelers)[i], @travelers[i]) }
     invariant every i in index..informed.size { identical(@travelers[i], informed[i]) }
+    invariant queueing.has_no_circle(@travelers[..index])
 
     @move_traveler(index)
   }
@@ -282,6 +283,9 @@ fn Town.move_traveler(edit self, index: Int) {
   claim @travelers[index].is_moving()
     or @travelers[index].is_home()
     or queueing.is_held_up(@travelers[index], @travelers)
+  claim if queueing.has_no_circle((old @travelers)[..index]) {
+    queueing.has_no_circle(@travelers[..index + 1])
+  }
 
   @travelers[index].roll()
   if @travelers[index].is_moving() or @travelers[index].has_arrived() { return }
@@ -289,6 +293,10 @@ fn Town.move_traveler(edit self, index: Int) {
     @travelers[index].step()
   } else {
     @travelers[index].stand()
+
+    // Whoever would close a circle, with those who have had their turn, goes on instead. That makes
+    // room for the one behind it.
+    if queueing.is_in_a_circle(@travelers[..index + 1], index) { @travelers[index].step() }
   }
 }
 
