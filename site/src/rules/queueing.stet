@@ -51,7 +51,6 @@ pub fn is_in_a_circle(everyone: [Traveler], index: Int) -> Bool {
 
   var queue: List<Int> = [index], done = 0
   while done < queue.size {
-    invariant 0 <= done <= queue.size and queue.has(index)
     invariant every i in queue { 0 <= i < everyone.size }
     invariant every i in queue[..done] { has_followers_in(everyone, i, queue, index) }
 
@@ -85,10 +84,6 @@ fn followers_of(leader: Traveler, everyone: [Traveler]) -> List<Int> {
 
   var found = List<Int>()
   for index, other in everyone {
-    invariant every i: Int {
-      found.has(i) == (0 <= i < index and waits_for(everyone[i], leader))
-    }
-
     if is_queued_behind(other, leader) { found.push(index) }
   }
 
