@@ -1,7 +1,10 @@
+import random
 import test_tabs { BrowserTab, css, open_tab, wait }
 import ./helpers { click_at, start, start_watch }
 import ./picture/layout { Point }
-import ./rules/map { Bridge, Pool }
+import ./picture/pose { nearest_to, pose_of }
+import ./rules/game { Game }
+import ./rules/map { Bridge, City, Pool }
 
 with test_tabs
 
@@ -95,4 +98,171 @@ test "a mouse that's dragged off a bridge or a lever before it's let go swings n
   tab.point_at(board, 550.0, 180.0)
   tab.pointer_up()
   expect tab.count(css(".asked")) == 0
+}
+
+test "a thumb's tap counts, though the other one slides about meanwhile" {
+  set_time_limit(2m)
+  tab = start_watch(7)
+  tab.resize(390, 800)
+  crown = layout.center(Bridge.crown.tile)
+  tab.finger_down("Swing Mill Bridge", 40.0, 20.0, finger: 1)
+  tab.finger_down(board, crown.x, crown.y, finger: 2)
+  tab.finger_move(board, crown.x, 0.0, finger: 2)
+  for finger in each([1, 2], [2, 1]) { tab.finger_up(finger: finger) }
+
+  expect tab.texts(css(".lever.asked b")) == ["Mill"]
+}
+
+test "Drop takes the boat that was followed when it was pressed, whatever the other thumb follows" {
+  set_time_limit(2m)
+  tab = shift_at("Market Day", 9s)
+  tab.resize(390, 800)
+  for key in ["1", "u"] { tab.press(key) }
+
+  tab.finger_down("Drop the followed boat", 20.0, 15.0, finger: 1)
+  tab.finger_down("Follow the next traveler", 20.0, 15.0, finger: 2)
+  tab.finger_up(finger: 2)
+  expect not tab.has_text(css(".caption"), "A boat of lemons")
+  tab.finger_up(finger: 1)
+  expect tab.texts(css(".caption")) == ["A boat of lemons in Anelos, bound for the glasshouse."]
+}
+
+test "a click at the last moment of a boat's ring drops it" {
+  set_time_limit(2m)
+  tab = shift_at("Market Day", 10.3s)
+  wait(50ms)
+  expect tab.count(css(".above .droppable")) == 1
+  tab.hover(each(css(".above .droppable ~ g .hull"), "Drop a boat from the West pool above"))
+  tab.pointer_down()
+  wait(100ms)
+  tab.pointer_up()
+  expect tab.texts(css(".caption")) == ["A boat of lemons in Anelos, bound for the glasshouse."]
+  expect tab.count(css(".followed .droppable")) == 0
+}
+
+test "a touch that's interrupted, or that outlasts its game, makes no move" {
+  set_time_limit(2m)
+  tab = start()
+  tab.finger_down("Swing Mill Bridge", 40.0, 20.0)
+  if each(true, false) {
+    tab.cancel_touch()
+  } else {
+    tab.press("p")
+    tab.press_in("Start over", "enter")
+    tab.finger_up()
+  }
+
+  tab.tap("Swing Clock Bridge")
+  expect tab.texts(css(".lever.asked b")) == ["Clock"]
+}
+
+test "on a phone, a finger on a boat that's waiting at a bridge isn't drawn to the bridge" {
+  set_time_limit(2m)
+  tab = start()
+  tab.set_frame_rate(4)
+  tab.resize(390, 800)
+  wait(19s)
+  tab.tap(css(".below .boat.waiting:not(:has(.droppable))"))
+  expect tab.has_text(css(".caption"), "A boat of") and tab.count(css(".asked")) == 0
+}
+
+type Aim = bridge(Bridge) | pool(pool: Pool, city: City) | boat(id: Int)
+
+// `x` and `y` are a point of `target`, as for `point_at`.
+data Tap { aim: Aim, target: Text, x: F64, y: F64 }
+
+// A tap anywhere on a button.
+fn on_button(tab: BrowserTab, edit rng: random.Rng, aim: Aim, label: Str) -> Tap {
+  box = tab.bounding_box(label)
+  x = box.width * (0.1 + 0.8 * rng.float())
+  Tap { aim, target: label, x, y: box.height * (0.1 + 0.8 * rng.float()) }
+}
+
+// A tap on the board, up to `spread` each way from `middle`.
+fn on_board(edit rng: random.Rng, aim: Aim, middle: Point, spread: F64) -> Tap {
+  x = middle.x + spread * (2.0 * rng.float() - 1.0)
+  Tap { aim, target: board, x, y: middle.y + spread * (2.0 * rng.float() - 1.0) }
+}
+
+fn draw_tap(tab: BrowserTab, edit rng: random.Rng, model: Game) -> Tap {
+  everyone = model.town.travelers
+  boats = everyone.filter(it => it.can_drop() and it.is_moving())
+  if rng.below(2) == 0 and rng.sample(boats, min(boats.size, 1)).first() is some(boat) {
+    pool = Pool.all.first_where(it => it.covers(boat.tile)) else panic("it's in still water")
+    if rng.below(2) == 0 {
+      label = "Drop a boat from the {pool.title} {boat.city.name}"
+      return on_button(tab, edit rng, :pool(pool, boat.city), label)
+    }
+
+    middle = pose_of(boat, 0.0).position.seen_in(boat.city)
+    id = nearest_to(middle, everyone, 0.0) else panic("a boat is there")
+    return on_board(edit rng, :boat(id), middle, 0.0)
+  }
+
+  (bridge, city) = (Bridge.all[rng.below(6)], City.all[rng.below(2)])
+  if rng.below(2) == 0 {
+    on_button(tab, edit rng, :bridge(bridge), "Swing {bridge.title} Bridge")
+  } else {
+    on_board(edit rng, :bridge(bridge), layout.center(bridge.tile).seen_in(city), 12.0)
+  }
+}
+
+fn act(edit model: Game, aim: Aim) {
+  match aim {
+    :bridge(bridge) => model.tap(bridge)
+    :pool(pool, city) => if model.town.first_in_pool(pool, city) is some(id) {
+      expect model.drop_boat(id)
+    }
+    :boat(id) => _ = model.drop_boat(id)
+  }
+}
+
+fn let_pass(edit model: Game, ticks: Int) {
+  wait(50ms * ticks)
+  for _ in 0..ticks { model.tick() }
+}
+
+// The rules run beside the page, and get each tap's move once.
+test "any tap acts once on what it pressed, however long it's held and whichever others overlap" {
+  set_time_limit(5m)
+  var rng = random.new(each(1, 2)), model = Game(:shift(:spring_tide))
+  tab = shift_at("Spring Tide", 0s)
+  let_pass(edit model, 100)
+  for _ in 0..30 {
+    if rng.below(3) == 0 {
+      click = draw_tap(tab, edit rng, model)
+      tab.point_at(click.target, click.x, click.y)
+      tab.pointer_down()
+      if click.aim is not :bridge(_) { act(edit model, click.aim) }
+      let_pass(edit model, rng.below(12))
+      tab.pointer_up()
+      if click.aim is :bridge(_) { act(edit model, click.aim) }
+    } else {
+      var fingers = List<(Int, Aim)>()
+      for finger in 1..=1 + rng.below(3) {
+        touch = draw_tap(tab, edit rng, model)
+        tab.finger_down(touch.target, touch.x, touch.y, finger: finger)
+        fingers.push((finger, touch.aim))
+        let_pass(edit model, rng.below(4))
+      }
+
+      rng.shuffle(edit fingers)
+      for (finger, aim) in fingers {
+        tab.finger_up(finger: finger)
+        act(edit model, aim)
+        let_pass(edit model, rng.below(4))
+      }
+    }
+
+    expect levers(tab) == Bridge.all
+      .map(it => model.town.pair(it))
+      .map(it => if it.is_settled() { "{it.wanted.title}'s boats" } else { "Changing" })
+    for city in City.all {
+      expect tab.count(css(".{city.name} .vehicle"))
+        == model.town.travelers.count(it => it.city == city and it.has_set_out())
+    }
+
+    // A boat that has been dropped takes this long to turn over.
+    let_pass(edit model, 10)
+  }
 }
