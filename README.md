@@ -50,6 +50,9 @@ Where the brief and the ticket were silent:
 - A queue pulls over for those whose way is open. Two who wait on one spot lie side by side. A third, such as a boat that's dropped there, may hide one of them, which N and B still reach.
 - Whoever would close a circle of waiting goes on instead. So two carts that have to turn round into each other's places swap them.
 - Where travelers are close together, a tap goes to the nearest.
+- A tap on the board or the levers acts once, on what was under it when it was pressed. A mouse drops a boat or takes it back at the press, since the chance may be gone by the release. Every other move is made at the release, and not by a mouse that has been dragged off, a finger that has slid away or scrolled the page, or a right click.
+- So a finger drops nothing if the boat has lost its ring by the time that it lifts. Until then it may be a scroll, and a boat only ever drops through still water.
+- Two fingers on the board or the levers are two taps, so a pinch to zoom has to start somewhere else. The browser hides a finger that comes down while another is already scrolling the page.
 - In a watch, each city gets half of the ordinary travelers, and about three in five are carts. Half of the rush orders are carts.
 - An order that's fresh and still on the way when a watch ends counts as neither home nor spoiled. If two spoil in the last moment, both count.
 - What an order has left is shown rounded down to a tenth of a second. An order or a mark that's out of sight is shown at the board's edge, and R follows that order too.
@@ -106,7 +109,7 @@ Two rules are checked as the game runs, and would panic: that an errand joins tw
 
 - site/src/rules is the game, in whole numbers, with no vars or views. Start at town.stet. The watch's traffic is in watch.stet, and its rush orders are in orders.stet.
 - site/src/picture has the drawings. Each is drawn once for each city, and the lower city is flipped and recolored.
-- site/src/play.stet has the page's state and its clock, and the files beside it have the views. The styles are in site/style.css and site/styles.
+- site/src/play.stet has the page's state and its clock, taps.stet follows each finger and the mouse, and the files beside them have the views. The styles are in site/style.css and site/styles.
 
 It uses Stet's look, icons, dialog, shortcuts and data table. It leaves out three parts that might have fitted:
 

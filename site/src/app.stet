@@ -5,6 +5,7 @@ import ./panel { Panel }
 import ./play
 import ./rules/game { Game }
 import ./rules/keeper
+import ./taps
 import ./verdict { Verdict }
 
 // Every tap and drop goes through the player's two functions, or else is the automatic keeper's.
@@ -15,7 +16,13 @@ claim never uses Game.drop_boat except [play.tap_traveler, keeper.play_tick]
 claim never uses Game.take_back except [play.take_back]
 
 view Page() {
-  <main class="dark" id="top" on.keydown={keyboard.press(event)}>
+  <main
+    class="dark"
+    id="top"
+    on.keydown={keyboard.press(event)}
+    on.pointerup={taps.release(event)}
+    on.pointercancel={taps.forget(event)}
+  >
     <h1>"The City " <span>"and Its Reflection"</span></h1>
     <Board>
       if play.phase == :choosing { <StartBanner/> }

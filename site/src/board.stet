@@ -8,6 +8,7 @@ import ./play
 import ./pools { PoolButton, Splashes }
 import ./rules/map { Bridge, City, Pool }
 import ./rush { RushOrders }
+import ./taps
 import ./traffic { FollowedRoute, QueueBadge, Traffic }
 import ./words
 
@@ -55,7 +56,8 @@ view BridgeButton(bridge: Bridge, city: City) {
     aria-label="{bridge.title} Bridge {city.name}"
     aria-description={@state}
     tabindex="-1"
-    on.click={play.tap(bridge)}
+    on.pointerdown={taps.press(event, :swing(bridge))}
+    on.click={taps.click(event, :swing(bridge))}
     on.keydown.enter={if not event.repeat { play.tap(bridge) }}
   >
     <rect class="target" x="-52" y="-36" width="104" height="72" rx="22"/>

@@ -1,6 +1,6 @@
 // The keys, which are laid out like the upper city's bridges.
 import widgets/shortcuts { Command }
-import ./play { Direction }
+import ./play { Direction, Order }
 import ./rules/map { Bridge, City, Pool }
 
 pub table bridge_key(bridge: Bridge) -> Str {
@@ -29,15 +29,6 @@ pub table follow_key(direction: Direction) -> Str {
 pub const drop_key = "f"
 pub const take_back_key = "u"
 pub const urgent_key = "r"
-
-type Order =
-  | swing(Bridge)
-  | drop_from(pool: Pool, city: City)
-  | follow(Direction)
-  | follow_urgent
-  | drop_followed
-  | take_back
-  | pause
 
 var listener = shortcuts.Listener()
 
@@ -72,14 +63,5 @@ fn commands() -> List<Command<Order>> {
 pub fn press(event: KeyEvent) {
   // A key that's held would otherwise keep changing its mind.
   if event.repeat { return }
-  order = @listener.press(event, commands()) else return
-  match order {
-    :swing(bridge) => play.tap(bridge)
-    :drop_from(pool, city) => play.tap_pool(pool, city)
-    :follow(direction) => play.follow_another(direction)
-    :follow_urgent => play.follow_urgent()
-    :drop_followed => play.tap_followed()
-    :take_back => play.take_back()
-    :pause => play.toggle_pause()
-  }
+  if @listener.press(event, commands()) is some(order) { play.obey(order) }
 }

@@ -2,8 +2,9 @@
 import icons { Icon }
 import widgets/shortcuts { KeyCaps }
 import ./keyboard
-import ./play { Direction }
+import ./play { Direction, Order }
 import ./rules/map { Bridge, City, Pool }
+import ./taps
 import ./words
 
 pub view Levers() {
@@ -24,16 +25,22 @@ pub view Levers() {
   </div>
 }
 
+view Control(order: Order, children: view(), ...button) {
+  <button on.pointerdown={taps.press(event, order)} on.click={taps.click(event, order)} ...>
+    children()
+  </button>
+}
+
 view Lever(bridge: Bridge) {
   live linked = play.current.town.pair(bridge)
 
-  <button
+  <Control
     class="plain lever"
     class.asked={not @linked.is_settled()}
     aria-label="Swing {bridge.title} Bridge"
     aria-description="{words.bridge_state(play.current.town, bridge, :above)} above"
     disabled={play.phase != :playing}
-    on.click={play.tap(bridge)}
+    order={:swing(bridge)}
   >
     <b>{bridge.title}</b>
     <KeyCaps keys={keyboard.bridge_key(bridge)}/>
@@ -43,7 +50,7 @@ view Lever(bridge: Bridge) {
       <span class="lets">"Changing"</span>
     }
     for city in City.all { <Held bridge={bridge} city={city}/> }
-  </button>
+  </Control>
 }
 
 // Whom a bridge is holding up in one city.
@@ -54,62 +61,63 @@ view Held(bridge: Bridge, city: City) {
 }
 
 view DropButton(pool: Pool, city: City) {
-  <button
+  <Control
     class="plain {city.name}"
     aria-label="Drop a boat from the {pool.title} {city.name}"
     aria-disabled={play.phase != :playing or play.current.town.first_in_pool(pool, city) is none}
-    on.click={play.tap_pool(pool, city)}
+    order={:drop_from(pool, city)}
   >
     <span class="name">{pool.title}</span>
     <Icon name={if city == :above { icons.waves_arrow_down } else { icons.waves_arrow_up }}/>
     <small>{city.title}</small>
     <KeyCaps keys={keyboard.pool_key(pool, city)}/>
-  </button>
+  </Control>
 }
 
 view FollowButton(direction: Direction, title: Str) {
-  <button
+  <Control
     class="plain follow"
     aria-label="Follow the {direction.name} traveler"
-    on.click={play.follow_another(direction)}
+    order={:follow(direction)}
   >
     {title}
     <KeyCaps keys={keyboard.follow_key(direction)}/>
-  </button>
+  </Control>
 }
 
 view FollowUrgentButton() {
-  <button
+  <Control
     class="plain follow"
     aria-label="Follow the most urgent rush order"
     aria-disabled={play.current.most_urgent() is none}
-    on.click={play.follow_urgent()}
+    order={:follow_urgent}
   >
     "Rush"
     <KeyCaps keys={keyboard.urgent_key}/>
-  </button>
+  </Control>
 }
 
+// A press is for the boat that's followed then, whoever is by the time that it's let go.
 view DropFollowedButton() {
-  <button
+  <Control
     class="plain follow"
     aria-label="Drop the followed boat"
     aria-disabled={play.phase != :playing or not (play.followed is some(boat) and boat.can_drop())}
-    on.click={play.tap_followed()}
+    order={if play.followed is some(mover) { :tap_traveler(mover.id) } else { :drop_followed }}
   >
     "Drop"
     <KeyCaps keys={keyboard.drop_key}/>
-  </button>
+  </Control>
 }
 
 view TakeBackButton() {
-  <button
+  <Control
     class="plain follow"
     aria-label="Take back the latest drop"
     aria-disabled={play.phase != :playing or not play.current.can_take_back()}
-    on.click={play.take_back()}
+    order={:take_back}
   >
     "Take back"
     <KeyCaps keys={keyboard.take_back_key}/>
-  </button>
+  </Control>
 }

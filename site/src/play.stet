@@ -19,6 +19,7 @@ pub type Phase = choosing | playing | paused | finished
 
 pub var phase = Phase.choosing
 pub var current = demonstration()
+pub var game_number = 0
 pub var latest_watch: WatchNumber = 1
 live is_running = @phase == :choosing or @phase == :playing
 
@@ -87,6 +88,7 @@ fn demonstration() -> Game {
 
 fn begin(take next: Game, next_phase: Phase) {
   @current = next
+  @game_number += 1
   @phase = next_phase
   @between_ticks = 0.0
   @followed_id = none
@@ -104,13 +106,37 @@ pub fn toggle_pause() {
   if @phase == :playing { @phase = :paused } else if @phase == :paused { @phase = :playing }
 }
 
+// What a key or a tap asks for.
+pub type Order =
+  | swing(Bridge)
+  | drop_from(pool: Pool, city: City)
+  | tap_traveler(id: Int)
+  | follow(Direction)
+  | follow_urgent
+  | drop_followed
+  | take_back
+  | pause
+
+pub fn obey(order: Order) {
+  match order {
+    :swing(bridge) => tap(bridge)
+    :drop_from(pool, city) => tap_pool(pool, city)
+    :tap_traveler(id) => tap_traveler(id)
+    :follow(direction) => follow_another(direction)
+    :follow_urgent => follow_urgent()
+    :drop_followed => tap_followed()
+    :take_back => take_back()
+    :pause => toggle_pause()
+  }
+}
+
 pub fn tap(bridge: Bridge) {
   if @is_running { @current.tap(bridge) }
 }
 
 pub fn follow(id: Int) { @followed_id = id }
 
-pub fn follow_urgent() {
+fn follow_urgent() {
   if @current.most_urgent() is some(id) { follow(id) }
 }
 
@@ -118,7 +144,7 @@ pub type Direction = previous | next
 
 // Goes through those who are in sight, in the timetable's order. Past either end, it follows
 // nobody.
-pub fn follow_another(direction: Direction) {
+fn follow_another(direction: Direction) {
   var ids = @current.town.travelers.filter(it => it.has_set_out()).map(it => it.id)
   if direction == :previous { ids.reverse() }
   passed = if ids.find_where(id => id == @followed_id) is some(index) { index + 1 } else { 0 }
@@ -139,7 +165,7 @@ pub fn take_back() {
   }
 }
 
-pub fn tap_followed() {
+fn tap_followed() {
   if @followed_id is some(id) { tap_traveler(id) }
 }
 

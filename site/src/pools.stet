@@ -2,6 +2,7 @@
 import ./picture/layout
 import ./play
 import ./rules/map { City, Pool }
+import ./taps
 
 pub view PoolButton(pool: Pool, city: City) {
   live has_boat = play.current.town.first_in_pool(pool, city) is not none
@@ -20,7 +21,8 @@ pub view PoolButton(pool: Pool, city: City) {
     role="button"
     aria-label="{pool.title} {city.name}"
     tabindex="-1"
-    on.click={play.tap_pool(pool, city)}
+    on.pointerdown={taps.press(event, :drop_from(pool, city))}
+    on.click={taps.click(event, :drop_from(pool, city))}
     on.keydown.enter={if not event.repeat { play.tap_pool(pool, city) }}
   >
     <path class="mirror" d={outline}/>

@@ -1,6 +1,9 @@
 import test_tabs { BrowserTab, css, open_tab, wait }
 import ./helpers { click_at, start }
+import ./picture/layout { Point }
+import ./picture/pose { pose_of }
 import ./rules/game { Game }
+import ./rules/traveler { Traveler }
 import ./words
 
 with test_tabs
@@ -77,12 +80,26 @@ test "a finger on one of two boats in a pool drops only that one" {
 
 type Control = key | button | water
 
-fn drop_by(tab: BrowserTab, control: Control, pool: Pool, city: City) {
+// A point near the side of a pool, where no boat covers the water.
+fn open_water(pool: Pool, city: City, everyone: [Traveler]) -> Point {
+  offsets = if pool == :basin {
+    [(-45.0, 0.0), (45.0, 0.0)]
+  } else {
+    [(-40.0, -28.0), (40.0, -28.0)]
+  }
+
+  points = offsets.map(((x, y)) => layout.center(pool.middle) + Point { x, y })
+  boats = everyone.filter(it => it.city == city).map(it => pose_of(it, 0.0).position)
+  clear = points.first_where(point => boats.all(it => it.distance_to(point) > 33.0))
+  (clear else panic("one side is clear")).seen_in(city)
+}
+
+fn drop_by(tab: BrowserTab, control: Control, pool: Pool, city: City, everyone: [Traveler]) {
   keys = if city == :above { ["1", "2", "3"] } else { ["z", "x", "c"] }
   match control {
     :key => tab.press(keys[Int(pool)])
     :button => tab.click("Drop a boat from the {pool.title} {city.name}")
-    :water => tab.click("{pool.title} {city.name}")
+    :water => click_at(tab, open_water(pool, city, everyone))
   }
 }
 
@@ -103,8 +120,8 @@ test "each pool of each city drops its own boat, by its key, its button or its w
 
     for (pool, city) in copy untried {
       id = model.town.first_in_pool(pool, city) else continue
+      drop_by(tab, control, pool, city, model.town.travelers)
       expect model.drop_boat(id)
-      drop_by(tab, control, pool, city)
       boat = model.town.travelers.first_where(it => it.id == id) else panic("it's on the way")
       expect boat.city != city and tab.texts(css(".caption")) == [words.errand(boat)]
       untried.retain(it => it != (pool, city))
@@ -157,6 +174,6 @@ test "a tap on a queued boat's stern drops that boat, and not the one behind it"
   wait(50s)
 
   // A boat of tulips heads the round pool's queue, with its middle at (533, 270).
-  click_at(tab, layout.Point { x: 533.0, y: 257.0 })
+  click_at(tab, Point { x: 533.0, y: 257.0 })
   expect tab.texts(css(".caption")) == ["A boat of tulips in Anelos, bound for the western sea."]
 }

@@ -6,12 +6,12 @@ import ./picture/vehicles { Boat, Cart }
 import ./play
 import ./rules/map { Bridge, City, Mode }
 import ./rules/traveler { Traveler }
+import ./taps
 
 const long_queue = 4
 
 pub view Traffic(city: City, mode: Mode) {
-  // Carts nearer the waterline are drawn later, so that they pass in front. Boats keep their order,
-  // since an element that's reordered during a click loses that click.
+  // Carts nearer the waterline are drawn later, so that they pass in front. Boats keep their order.
   live in_sight = play.current.town.travelers
     .filter(it => it.city == city and it.mode() == mode and it.has_set_out())
     .sorted_by(it => if mode == :cart {
@@ -27,8 +27,7 @@ pub view Traffic(city: City, mode: Mode) {
   }
 }
 
-// It's followed as soon as it's pressed, since a cart that's redrawn before the release gets no
-// click.
+// A browser draws a finger to whatever is near that hears clicks, so this has to hear them too.
 view Vehicle(mover: Traveler) {
   live placed = pose_of(mover, play.between_ticks)
   live aside = pulled_over(mover, play.current.town.travelers)
@@ -41,8 +40,8 @@ view Vehicle(mover: Traveler) {
     transform={@placed.position.translation()}
     opacity={@placed.opacity.round_to(2)}
     role="presentation"
-    on.pointerdown={if pointed_at(event) is some(id) { play.follow(id) }}
-    on.click={if pointed_at(event) is some(id) { play.tap_traveler(id) }}
+    on.pointerdown={if pointed_at(event) is some(id) { taps.press(event, :tap_traveler(id)) }}
+    on.click={taps.click(event, :tap_traveler(mover.id))}
   >
     <g class="body" style.translate="{@aside.x}px {@aside.y}px">
       <circle class="reach" class.droppable={mover.can_drop()} r="25"/>

@@ -1,4 +1,7 @@
-.stage { user-select: none; touch-action: manipulation; -webkit-tap-highlight-color: transparent; }
+/* A second finger would start a pinch, and the browser would then cancel both fingers' taps. */
+.stage, .levers { touch-action: pan-x pan-y; }
+
+.stage { user-select: none; -webkit-tap-highlight-color: transparent; }
 .stage > svg { display: block; width: 100%; }
 .action { position: absolute; inset: 0; will-change: transform; }
 :is(.playing, .choosing) :is(.bridge, .pool.ready), .vehicle { cursor: pointer; }
@@ -21,7 +24,6 @@
 .frame.paint { stroke: #fffaf0; stroke-width: 3; }
 .weight { fill: var(--wood); stroke: #fffaf0; }
 
-/* These come and go, and a click that began on one would go with it. */
 .gate, .buoys { stroke: #fffaf0; stroke-width: 5; stroke-linecap: round; pointer-events: none; }
 .gate.red { stroke: #e0383e; stroke-dasharray: 6 4; stroke-linecap: butt; }
 .buoys { stroke-dasharray: 0 11; }

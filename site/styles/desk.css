@@ -43,7 +43,7 @@
 .stars .gone { color: #ff8a80; }
 
 .levers { display: grid; grid-template-columns: repeat(3, minmax(0, 1fr)); gap: 0.35rem; }
-.levers button { border: 1px solid var(--rule); border-radius: 9px; background: var(--well); touch-action: manipulation; }
+.levers button { border: 1px solid var(--rule); border-radius: 9px; background: var(--well); }
 .levers button:hover { border-color: var(--quiet); }
 .levers kbd { min-width: 0; padding: 0; border: 0; background: none; box-shadow: none; color: var(--quiet); }
 .levers .above { --tone: var(--day); }
