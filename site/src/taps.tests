@@ -266,3 +266,18 @@ test "any tap acts once on what it pressed, however long it's held and whichever
     let_pass(edit model, 10)
   }
 }
+
+test "a click on a waiting boat's bow drops it, and one on the deck beyond swings the bridge" {
+  set_time_limit(2m)
+  tab = shift_at("Spring Tide", 0s)
+  tab.set_frame_rate(4)
+  wait(40s)
+  y = each(287.0, 293.0, 324.0)
+  click_at(tab, Point { x: 533.0, y }, held: 100ms)
+  if y == 324.0 {
+    expect levers(tab)[4] == "Changing" and tab.count(css(".splash")) == 0
+  } else {
+    expect tab.texts(css(".caption")) == ["A boat of tulips in Anelos, bound for the western sea."]
+    expect levers(tab)[4] == anelos
+  }
+}
