@@ -1,5 +1,5 @@
 import random
-import test_tabs { BrowserTab, css, open_tab, wait }
+import test_tabs { BoundingBox, BrowserTab, css, open_tab, wait }
 import ./helpers { click_at, start, start_watch }
 import ./picture/layout { Point }
 import ./picture/pose { nearest_to, pose_of }
@@ -280,4 +280,43 @@ test "a click on a waiting boat's bow drops it, and one on the deck beyond swing
     expect tab.texts(css(".caption")) == ["A boat of tulips in Anelos, bound for the western sea."]
     expect levers(tab)[4] == anelos
   }
+}
+
+// A point of the picture that's just inside a ring as it's drawn now, on the side of the nearest
+// bridge, and turned from there by `radians`.
+fn inside_edge(tab: BrowserTab, ring: BoundingBox, radians: F64) -> Point {
+  whole = tab.bounding_box(board)
+  middle = Point { x: ring.x + ring.width / 2.0 - whole.x, y: ring.y + ring.height / 2.0 - whole.y }
+    * (layout.width / whole.width)
+  bridges = Bridge.all.flat_map(it => City.all.map(city => layout.center(it.tile).seen_in(city)))
+  toward = (bridges.min_by(it => it.distance_to(middle)) else panic("there are bridges")) - middle
+  angle = toward.y.atan2(toward.x) + radians
+  middle + Point { x: angle.cos(), y: angle.sin() } * 23.0
+}
+
+test "no click or touch inside a white ring swings a bridge, whether the boat waits or sails" {
+  set_time_limit(5m)
+  is_phone = each(false, true)
+  var rng = random.new(if is_phone { 1 } else { 2 }), taps = 0
+  tab = shift_at("Spring Tide", 0s)
+  tab.set_frame_rate(4)
+  if is_phone { tab.resize(390, 800) }
+  for _ in 0..60 {
+    wait(1s)
+    if tab.count(css(".droppable")) == 0 { continue }
+
+    rings = tab.bounding_boxes(css(".droppable"))
+    point = inside_edge(tab, rings[rng.below(rings.size)], 2.0 * rng.float() - 1.0)
+    if is_phone {
+      tab.finger_down(board, point.x, point.y)
+      tab.finger_up()
+    } else {
+      click_at(tab, point)
+    }
+
+    expect tab.count(css(".asked")) == 0 and tab.count(css(".followed")) == 1
+    taps += 1
+  }
+
+  expect taps > 30
 }
