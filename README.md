@@ -49,7 +49,8 @@ Where the brief and the ticket were silent:
 - A cart with no open route takes the one with the fewest shut bridges, and queues at the first.
 - A queue pulls over for those whose way is open. Two who wait on one spot lie side by side. A third, such as a boat that's dropped there, may hide one of them, which N and B still reach.
 - Whoever would close a circle of waiting goes on instead. So two carts that have to turn round into each other's places swap them.
-- Where travelers are close together, a tap goes to the nearest.
+- Where travelers are close together, a tap goes to the nearest. A tap inside a boat's white ring is for a traveler, and never swings a bridge.
+- While a dropped boat turns over, which takes under half a second, it shows no ring and taps pass through it.
 - A tap on the board or the levers acts once, on what was under it when it was pressed. A mouse drops a boat or takes it back at the press, since the chance may be gone by the release. Every other move is made at the release, and not by a mouse that has been dragged off, a finger that has slid away or scrolled the page, or a right click.
 - So a finger drops nothing if the boat has lost its ring by the time that it lifts. Until then it may be a scroll, and a boat only ever drops through still water.
 - Two fingers on the board or the levers are two taps, so a pinch to zoom has to start somewhere else. The browser hides a finger that comes down while another is already scrolling the page.

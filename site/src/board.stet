@@ -56,13 +56,23 @@ view BridgeButton(bridge: Bridge, city: City) {
     aria-label="{bridge.title} Bridge {city.name}"
     aria-description={@state}
     tabindex="-1"
-    on.pointerdown={taps.press(event, :swing(bridge))}
+    on.pointerdown={press_bridge(event, bridge)}
     on.click={taps.click(event, :swing(bridge))}
     on.keydown.enter={if not event.repeat { play.tap(bridge) }}
   >
     <rect class="target" x="-52" y="-36" width="104" height="72" rx="22"/>
     <Drawbridge linked={@linked} city={city}/>
   </g>
+}
+
+// A waiting boat's ring reaches under the bridge's target, and a browser draws a finger to the
+// bridge from further still.
+fn press_bridge(event: PointerEvent, bridge: Bridge) {
+  if traffic.is_on_a_ring(event) {
+    traffic.press_nearest(event)
+  } else {
+    taps.press(event, :swing(bridge))
+  }
 }
 
 view KeyHints(city: City) {

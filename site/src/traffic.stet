@@ -1,7 +1,7 @@
 // The travelers on the board, and the count of those who wait at each bridge.
 import page
 import ./picture/layout { Point }
-import ./picture/pose { nearest_to, pose_of, pulled_over }
+import ./picture/pose { is_in_a_ring, nearest_to, pose_of, pulled_over, reach }
 import ./picture/vehicles { Boat, Cart }
 import ./play
 import ./rules/map { Bridge, City, Mode }
@@ -40,11 +40,12 @@ view Vehicle(mover: Traveler) {
     transform={@placed.position.translation()}
     opacity={@placed.opacity.round_to(2)}
     role="presentation"
-    on.pointerdown={if pointed_at(event) is some(id) { taps.press(event, :tap_traveler(id)) }}
+    on.pointerdown={press_nearest(event)}
     on.click={taps.click(event, :tap_traveler(mover.id))}
   >
+    // The body glides aside, but the ring is always just where a tap finds it.
+    <circle class="reach" class.droppable={mover.can_drop()} cx={@aside.x} cy={@aside.y} r={reach}/>
     <g class="body" style.translate="{@aside.x}px {@aside.y}px">
-      <circle class="reach" class.droppable={mover.can_drop()} r="25"/>
       match mover.mode() {
         :cart => <Cart cargo={mover.errand.cargo} heading={@placed.heading}/>
         :boat => <Boat cargo={mover.errand.cargo} degrees={@placed.degrees()}/>
@@ -54,10 +55,19 @@ view Vehicle(mover: Traveler) {
 }
 
 // In a queue, one traveler's reach lies over the next, so it's the nearest that's meant.
-fn pointed_at(event: PointerEvent) -> Int? {
+pub fn press_nearest(event: PointerEvent) {
+  if nearest_to(in_picture(event), play.current.town.travelers, play.between_ticks) is some(id) {
+    taps.press(event, :tap_traveler(id))
+  }
+}
+
+pub fn is_on_a_ring(event: PointerEvent) -> Bool {
+  is_in_a_ring(in_picture(event), play.current.town.travelers, play.between_ticks)
+}
+
+fn in_picture(event: PointerEvent) -> Point {
   board = page.rect(".action") else panic("travelers are drawn on the board")
-  offset = Point { x: event.client_x - board.x, y: event.client_y - board.y }
-  nearest_to(offset * (layout.width / board.width), play.current.town.travelers, play.between_ticks)
+  Point { x: event.client_x - board.x, y: event.client_y - board.y } * (layout.width / board.width)
 }
 
 pub view FollowedRoute(city: City) {

@@ -38,7 +38,11 @@
 
 /* A dropped boat starts as its own reflection, and turns over through the waterline. */
 .surfacing { transform-origin: 0 50%; animation: turn-over 0.45s ease-in-out; }
-@keyframes turn-over { from { scale: 1 -1; } }
+@keyframes turn-over { from { scale: 1 -1; } from, to { pointer-events: none; } }
+
+/* It passes over bridges on the way, so until it lands it takes no taps and shows no ring. */
+.surfacing .reach { animation: unseen 0.45s; }
+@keyframes unseen { from, to { opacity: 0; } }
 
 .key-hint { fill: #fff; font-size: 13px; pointer-events: none; }
 .key-hint rect { fill: #1d2148d0; stroke: #ffffff70; }

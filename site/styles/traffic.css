@@ -54,5 +54,5 @@
 .cart.crossing { pointer-events: none; }
 
 @media (prefers-reduced-motion: reduce) {
-  .legs, .surfacing, .rush.mark .diamond { animation: none; }
+  .legs, .surfacing, .surfacing .reach, .rush.mark .diamond { animation: none; }
 }
