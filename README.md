@@ -29,17 +29,17 @@ A watch has a number from 1 to 9999, which settles its traffic. Ordinary carts a
 
 ### The finer rules
 
-One question is open for the owner:
-
-- **Should a boat that's at a bridge be taken back?** The ticket asks for any spot, but that bridge lies flat in the other city, and may have carts on it. A boat is only ever under a raised bridge, and that rule is kept. So from when a bridge lets the boat in until it has crossed the tile beyond, which takes 1.8 s, U changes nothing and the button is disabled. The 3 s run on, and U works again if the boat is clear in time. A boat that was waiting at a shut bridge usually goes under its reflection as soon as it's dropped, so this is common.
-
 The owner has settled these:
 
 - Exactly 3 s after a drop is still in time to take it back. A pause stops the 3 s, and starting a game forgets the drop. Tapping bridges, following others and a drop that's refused don't use up the chance. A take-back isn't a drop, so it can't be taken back. U does nothing in a pause, or behind the menu.
+- A boat that's at a bridge isn't taken back, since that bridge lies flat in the other city, and may have carts on it. So from when a bridge lets the boat in until it has crossed the tile beyond, which takes 1.8 s for each bridge, U changes nothing and the button is disabled. The 3 s run on, and U works again if the boat is clear in time. A boat that was waiting at a shut bridge usually goes under its reflection as soon as it's dropped, so this is common.
 - A boat can't be dropped from when a bridge lets it in until it has crossed the tile beyond. So one that sails through the round pool can be dropped for only 0.6 of its 1.8 seconds there. Its white ring shows when.
 - A traveler with a shut bridge on its own way doesn't pass a queue for another bridge. It waits behind that queue, and is counted on the badge of its own bridge, which may be far off.
 - A detour isn't waiting, so a city isn't charged for a cart that's sent the long way round.
 - Neither a shift nor a watch outlasts a reload. Only records are kept. A browser that crashes may lose one that was set in the last minute, and one whose storage is full says that it couldn't save.
+- The keys go by letter, and not by place. So they lie elsewhere on some keyboards, and a layout without Latin letters can't work the bridges by key.
+- A pause loses the keyboard's focus, so whoever plays by Tab and Enter has to find their lever again.
+- In a short window, such as 1366 by 650, the foot of the desk takes a scroll. So can a watch's caption on a phone.
 
 Where the brief and the ticket were silent:
 
@@ -76,8 +76,8 @@ The rules in this table are proved, in site/src/rules, of shifts and watches ali
 | Neither bridge of a pair moves while either is in use. Only a tap asks a pair to swing, and it then moves whenever it's empty. A cart is only ever on a flat bridge, and a boat under a fully raised one, so the two never meet. | town.stet, game.stet | That "in use" covers everyone who's touching a bridge is only tested. |
 | A route goes by the bridges as they are now, in the traveler's own city. If any way is open, it's the shortest open way. | route.stet, map.stet, town.stet | It's the shortest from the tile ahead, which a traveler always enters before it turns round. That a route is always found is only tested. |
 | A traveler follows its route a tile at a time. Only a drop or a take-back changes its city, and a tap on a bridge moves nobody. | town.stet, game.stet | |
-| A traveler stops only before a shut bridge, or else clear of the bridges and just behind someone in its city. Before an open bridge, that can be anyone from there to the next shut one. With an open route, it stops only for someone who's moving. | queueing.stet, town.stet | That's proved of each traveler's move, and not of a whole tick, so a queue can take a tick for each traveler to start up. How many it takes to fill the room beyond a bridge is only tested. |
-| No tick leaves travelers queued for each other in a circle, however long. | queueing.stet, town.stet | That nobody else leaves a queue early is only tested. |
+| A traveler stops only before a shut bridge, or else clear of the bridges and just behind someone in its city. Before an open bridge, that can be anyone from there to the next shut one. With an open route, it stops only for someone who's moving. | queueing.stet, town.stet | That's proved of each traveler's move, and not of a whole tick, so a queue can take a tick for each traveler to start up. How many fill the room beyond a bridge is only tested. |
+| No tick leaves travelers queued for each other in a circle, however long. | queueing.stet, town.stet | That only those in a circle leave their queue early is only tested. |
 | A boat can be dropped just when it's in still water and clear of the bridges. It keeps its cargo, its destination and its spot. Nobody else changes. | traveler.stet, town.stet, game.stet | Which tiles are still water is only tested. |
 | Only the latest drop can be taken back, and only once. That works just when at most 3 s have passed, and the boat is neither home nor at a bridge. A refusal changes nothing. | traveler.stet, town.stet, game.stet | It's the page that refuses in a pause, behind the menu and after a game has ended. The last of those has no test. |
 | A take-back returns the boat to the city that it was dropped from, with its cargo, its destination and its spot. No other traveler or bridge changes, and nor does either city's waiting. | town.stet, game.stet | |
@@ -102,6 +102,7 @@ These are only tested, too:
 - Three stars can be won in every shift, at a move every second and a half. That's by the automatic keeper that plays behind the menu. No person has tried the targets.
 - The watch is fair. Over watches 1 to 5, a keeper in keeper.tests that makes a move every second and a half, and sees only those who have set out, averages 20 or more (27.6 today). Tapping all six bridges on a beat of 2 to 15 s averages under 10 (at best 5.8 today), whichever second of the first beat it starts on. No person has tried a watch.
 - A watch's traffic is as described above, and each shift's is what it was before there were watches.
+- A tap acts once on what it pressed, by a mouse or by up to three fingers at once, and none inside a white ring swings a bridge. Touch has only been emulated. That taps pass through a boat that's turning over has no test.
 - What the page draws and says, and what its taps and keys do. The keeper's moves in each shift, and in one whole watch, are made by the keys, with no time taken to pick a boat, and it has to end as the rules alone say.
 
 Two rules are checked as the game runs, and would panic: that an errand joins two different places for the same kind of traffic, and that a route was found.

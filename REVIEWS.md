@@ -1,5 +1,7 @@
 # Reviews
 
+The bugs below have since been fixed, and the owner's questions settled. README.md says what holds today.
+
 ## 2027-01-08, of d22430d
 
 One bug was found. Times are from the start of the game, and no moves are made but those given.
