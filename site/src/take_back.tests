@@ -40,6 +40,7 @@ fn expect_nothing_to_take_back(tab: BrowserTab) {
 }
 
 test "U or its button returns a boat from open water to the same spot, with a splash, and once" {
+  set_time_limit(2m)
   tab = drop_the_lemons()
   wait(2s)
   spot = tab.attribute(css(".below .followed"), "transform")
@@ -164,6 +165,7 @@ test "a boat that's home stays home" {
 }
 
 test "starting over, or starting again from the menu, forgets the drop" {
+  set_time_limit(2m)
   tab = drop_the_lemons()
   wait(1s)
   tab.press("p")

@@ -42,7 +42,7 @@
 
 /* It passes over bridges on the way, so until it lands it takes no taps and shows no ring. */
 .surfacing .reach { animation: unseen 0.45s; }
-@keyframes unseen { from, to { opacity: 0; } }
+@keyframes unseen { from, to { fill-opacity: 0; stroke-opacity: 0; } }
 
 .key-hint { fill: #fff; font-size: 13px; pointer-events: none; }
 .key-hint rect { fill: #1d2148d0; stroke: #ffffff70; }
