@@ -1,7 +1,6 @@
-import test_tabs { css, open_tab, wait }
-import ./helpers { start, states }
+import test_tabs { css, wait }
+import ./helpers { Lockstep, start, states }
 import ./picture/pose { pose_of }
-import ./rules/game { Game }
 
 with test_tabs
 
@@ -53,17 +52,13 @@ test "the keys can follow the second boat of a queue, and drop just that one" {
 
 test "whoever is drawn can be followed by a key or a button, either way round, even in a pause" {
   set_time_limit(2m)
-  tab = open_tab("/")
-  tab.set_frame_rate(4)
-  tab.click("Spring Tide")
-  wait(50s)
+  var both = Lockstep(:shift(:spring_tide), 4)
+  both.run(50s)
+  (tab, everyone) = (both.tab, both.model.town.travelers)
   tab.press("p")
 
-  var model = Game(:shift(:spring_tide))
-  for _ in 0..50 * 20 { model.tick() }
-
-  drawn = model.town.travelers.filter(it => it.has_set_out())
-  expect tab.count(css(".vehicle")) == drawn.size and drawn.size < model.town.travelers.size
+  drawn = everyone.filter(it => it.has_set_out())
+  expect tab.count(css(".vehicle")) == drawn.size and drawn.size < everyone.size
 
   control = each("n", "b", "Follow the next traveler", "Follow the previous traveler")
   for mover in if control == "n" or control.contains("next") { drawn } else { drawn.reversed() } {

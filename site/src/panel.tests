@@ -1,6 +1,5 @@
-import test_tabs { css, open_tab, wait }
-import ./helpers { start, start_watch }
-import ./rules/game { Game }
+import test_tabs { css, wait }
+import ./helpers { Lockstep, one_tick, start, start_watch }
 
 with test_tabs
 
@@ -63,21 +62,17 @@ test "a watch's desk counts the fresh and the spoiled, and how near each city is
 
 test "a star looks lost as soon as either city has waited too long for it" {
   set_time_limit(2m)
-  var model = Game(:shift(:market_day))
-  tab = open_tab("/")
-  tab.set_frame_rate(20)
-  tab.click("Market Day")
+  var both = Lockstep(:shift(:market_day), 20)
+  tab = both.tab
 
   // With Clock Bridge down above, it's Solena that waits longer.
-  tab.press("w")
-  model.tap(:clock)
+  both.swing(:clock)
   goals: List<Text> = ["…and neither city over 160 s", "…and neither city over 60 s"]
   for (seconds, lost) in [(60, 0), (61, 1), (160, 1), (161, 2)] {
-    from = model.ticks
-    while model.outcome().above < seconds { model.tick() }
+    while both.model.outcome().above < seconds { both.run(one_tick) }
 
-    wait(50ms * (model.ticks - from))
-    expect model.outcome().below < seconds and tab.texts(css(".total strong"))[0] == "{seconds} s"
+    expect both.model.outcome().below < seconds
+    expect tab.texts(css(".total strong"))[0] == "{seconds} s"
     expect tab.texts(css(".goals .lost s")) == goals[2 - lost..]
     expect tab.count(css(".goals .gone")) == lost
   }

@@ -1,19 +1,16 @@
-import test_tabs { BrowserTab, css, open_tab, wait }
-import ./keyboard
-import ./helpers { start_watch }
+import test_tabs { css, open_tab, wait }
+import ./helpers { Lockstep, one_tick }
 import ./rules/shift { Shift }
 
 with test_tabs
 
 // Makes one of the keeper's moves, on the page by its keys and in the model by the rules.
-fn make_move(tab: BrowserTab, edit model: Game, move: keeper.Move) {
+fn make_move(edit both: Lockstep, move: keeper.Move) {
+  tab = both.tab
   match move {
-    :tap(bridge) => {
-      tab.press(keyboard.bridge_key(bridge))
-      model.tap(bridge)
-    }
+    :tap(bridge) => both.swing(bridge)
     :drop_boat(id) => {
-      in_sight = model.town.travelers.filter(it => it.has_set_out())
+      in_sight = both.model.town.travelers.filter(it => it.has_set_out())
       for _ in in_sight {
         if tab.count(css(".route")) > 0 { tab.press("b") }
       }
@@ -21,31 +18,28 @@ fn make_move(tab: BrowserTab, edit model: Game, move: keeper.Move) {
       for _ in 0..in_sight.count(it => it.id <= id) { tab.press("n") }
 
       tab.press("f")
-      expect model.drop_boat(id)
+      expect both.model.drop_boat(id)
     }
   }
 }
 
-// Plays a shift on the page, and returns the game that the rules alone make of the same moves.
-fn play_through(tab: BrowserTab, chosen: Shift) -> Game {
-  var model = Game(:shift(chosen))
-  tab.set_frame_rate(4)
-  tab.click(chosen.title)
-  while not model.is_over() {
-    if keeper.next_move(model.town) is some(move) { make_move(tab, edit model, move) }
-    wait(1.5s)
-    for _ in 0..30 { model.tick() }
+// Lets a keeper move every second and a half, until the result has opened.
+fn play_through(played: Duty, next_move: fn(Game) -> keeper.Move?) -> Lockstep {
+  var both = Lockstep(played, 4)
+  while not both.model.is_over() {
+    if next_move(both.model) is some(move) { make_move(edit both, move) }
+    both.run(1.5s)
   }
 
   wait(1s)
-  model
+  both
 }
 
 test "keys alone win three stars in each shift, as the rules say, and its own record is saved" {
   set_time_limit(5m)
   chosen = each(Shift.all)
-  tab = open_tab("/")
-  outcome = play_through(tab, chosen).outcome()
+  both = play_through(:shift(chosen), it => keeper.next_move(it.town))
+  (tab, outcome) = (both.tab, both.model.outcome())
   expect outcome.stars(chosen) == 3
   expect tab.texts(css(".verdict .total strong")) == ["{outcome.above} s", "{outcome.below} s"]
   expect tab.count(css(".verdict .won")) == outcome.stars(chosen)
@@ -76,7 +70,7 @@ test "the game behind the menu starts again, with no record saved and nobody fol
   tab.click(css(".above .boat:has(.lemons)"))
   expect tab.count(css(".route")) == 1
 
-  wait(50ms * ticks + 250ms)
+  wait(one_tick * ticks + 250ms)
   always(() => tab.count(css(".route")) == 0, () => wait(13s))
   expect tab.count(css(".vehicle")) > 5 and tab.is_visible("Choose a shift")
   expect tab.stored(:local, "records") is none
@@ -84,16 +78,8 @@ test "the game behind the menu starts again, with no record saved and nobody fol
 
 test "keys alone get everyone home in a whole watch, with the result that the rules give" {
   set_time_limit(5m)
-  var model = Game(:watch(4))
-  tab = start_watch(4)
-  while not model.is_over() {
-    if keeper.next_watch_move(model) is some(move) { make_move(tab, edit model, move) }
-    wait(1.5s)
-    for _ in 0..30 { model.tick() }
-  }
-
-  wait(1s)
-  outcome = model.outcome()
+  both = play_through(:watch(4), keeper.next_watch_move)
+  (tab, outcome) = (both.tab, both.model.outcome())
   expect tab.texts(css(".verdict hgroup p"))
     == ["Long Watch 4", "Score 30 with 0 spoiled", "Everyone got home."]
   expect tab.texts(css(".verdict .total strong")) == ["{outcome.above} s", "{outcome.below} s"]

@@ -1,8 +1,7 @@
-import test_tabs { BrowserTab, css, open_tab, wait }
-import ./helpers { click_at, start }
+import test_tabs { BrowserTab, css, wait }
+import ./helpers { Lockstep, click_at, in_picture, shift_at, start }
 import ./picture/layout { Point }
 import ./picture/pose { pose_of }
-import ./rules/game { Game }
 import ./rules/traveler { Traveler }
 import ./words
 
@@ -106,23 +105,20 @@ fn drop_by(tab: BrowserTab, control: Control, pool: Pool, city: City, everyone: 
 test "each pool of each city drops its own boat, by its key, its button or its water" {
   set_time_limit(2m)
   control = each(Control.all)
-  tab = open_tab("/")
-  tab.set_frame_rate(4)
-  tab.click("Spring Tide")
 
   // The rules run beside the page, to say when a pool has a boat.
-  var model = Game(:shift(:spring_tide))
+  var both = Lockstep(:shift(:spring_tide), 4)
+  tab = both.tab
   var untried = Pool.all.flat_map(pool => City.all.map(city => (pool, city)))
   while not untried.is_empty() {
-    expect not model.is_over()
-    wait(250ms)
-    for _ in 0..5 { model.tick() }
+    expect not both.model.is_over()
+    both.run(250ms)
 
     for (pool, city) in copy untried {
-      id = model.town.first_in_pool(pool, city) else continue
-      drop_by(tab, control, pool, city, model.town.travelers)
-      expect model.drop_boat(id)
-      boat = model.town.travelers.first_where(it => it.id == id) else panic("it's on the way")
+      id = both.model.town.first_in_pool(pool, city) else continue
+      drop_by(tab, control, pool, city, both.model.town.travelers)
+      expect both.model.drop_boat(id)
+      boat = both.model.town.travelers.first_where(it => it.id == id) else panic("it's on the way")
       expect boat.city != city and tab.texts(css(".caption")) == [words.errand(boat)]
       untried.retain(it => it != (pool, city))
     }
@@ -131,10 +127,7 @@ test "each pool of each city drops its own boat, by its key, its button or its w
 
 test "the third boat of a queue isn't drawn in a pool that it can't be dropped from" {
   set_time_limit(2m)
-  tab = open_tab("/")
-  tab.set_frame_rate(4)
-  tab.click("Spring Tide")
-  wait(90s)
+  tab = shift_at(:spring_tide, 90s, frame_rate: 4)
 
   third = ".below .boat.waiting[transform='translate(220.0 407.0)']"
   expect tab.count(css("{third} .droppable")) == 0
@@ -145,18 +138,15 @@ test "the third boat of a queue isn't drawn in a pool that it can't be dropped f
 test "each pool is drawn over all of its own tiles, and reaches into no other water" {
   set_time_limit(2m)
   tab = start()
-  board = tab.bounding_box(css("svg.action"))
-  scale = layout.width / board.width
   for (pool, city) in Pool.all.flat_map(it => City.all.map(city => (it, city))) {
-    box = tab.bounding_box("{pool.title} {city.name}")
-    (left, top) = ((box.x - board.x) * scale, (box.y - board.y) * scale)
+    box = in_picture(tab, tab.bounding_box("{pool.title} {city.name}"))
     for tile in 0..map.tile_count {
       if not map.is_passable(:boat, tile) { continue }
 
       // How far the tile's middle is outside the picture, whose outline is under 1 unit each way.
       middle = layout.center(tile).seen_in(city)
-      across = max(left - middle.x, middle.x - left - box.width * scale) + 1.0
-      down = max(top - middle.y, middle.y - top - box.height * scale) + 1.0
+      across = max(box.x - middle.x, middle.x - box.x - box.width) + 1.0
+      down = max(box.y - middle.y, middle.y - box.y - box.height) + 1.0
       if pool.covers(tile) {
         expect across < 0.0 and down < 0.0
       } else {
@@ -168,10 +158,7 @@ test "each pool is drawn over all of its own tiles, and reaches into no other wa
 
 test "a tap on a queued boat's stern drops that boat, and not the one behind it" {
   set_time_limit(2m)
-  tab = open_tab("/")
-  tab.set_frame_rate(4)
-  tab.click("Spring Tide")
-  wait(50s)
+  tab = shift_at(:spring_tide, 50s, frame_rate: 4)
 
   // A boat of tulips heads the round pool's queue, with its middle at (533, 270).
   click_at(tab, Point { x: 533.0, y: 257.0 })

@@ -1,6 +1,5 @@
 import test_tabs { css, open_tab, wait }
-import ./helpers { start, start_watch, win_first_light }
-import ./rules/game { Game }
+import ./helpers { neglected, start, start_watch, win_first_light }
 
 test "a win is remembered after a reload, and the next shift is offered" with test_tabs {
   set_time_limit(2m)
@@ -76,11 +75,9 @@ test "a first watch's score is kept beside the records of the shifts" with test_
 test "an equal score replaces the best watch only with less waiting in the slower city"
     with test_tabs {
   set_time_limit(2m)
-  var model = Game(:watch(1))
-  while not model.is_over() { model.tick() }
-
+  outcome = neglected(:watch(1)).outcome()
   (extra, kept) = each((0, 30), (1, 1))
-  seconds = max(model.outcome().above, model.outcome().below) + extra
+  seconds = max(outcome.above, outcome.below) + extra
   tab = start_watch(1)
   tab.store(:local, "best-watch", `{"record":{"number":30,"score":3,"seconds":` + "{seconds}}}")
   wait(64s)

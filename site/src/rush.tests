@@ -1,5 +1,5 @@
 import test_tabs { BrowserTab, css, role, wait }
-import ./helpers { start_watch }
+import ./helpers { middle_in_picture, start_watch }
 import ./rules/map { Place }
 import ./rules/watch
 
@@ -24,8 +24,7 @@ test "an order appears at its mark, and is an ordinary traveler once it has spoi
 }
 
 test "what an order has left is the same after a pause, and after a drop each way" {
-  tab = start_watch(7)
-  tab.set_frame_rate(10)
+  tab = start_watch(7, frame_rate: 10)
   wait(15.6s)
   expect tab.is_visible(role(:img, "A rush order above, with 1.0 s left"))
   tab.press("p")
@@ -40,11 +39,8 @@ test "what an order has left is the same after a pause, and after a drop each wa
   expect tab.is_visible(role(:img, "A rush order above, with 1.0 s left"))
 }
 
-// The middle of something on the board, as a point of the whole picture.
 fn middle_of(tab: BrowserTab, selector: Str) -> Point {
-  (board, box) = (tab.bounding_box(css("svg.action")), tab.bounding_box(css(selector)))
-  Point { x: box.x + box.width / 2.0 - board.x, y: box.y + box.height / 2.0 - board.y }
-    * (layout.width / board.width)
+  middle_in_picture(tab, tab.bounding_box(css(selector)))
 }
 
 fn is_on_the_stage(tab: BrowserTab, selector: Str) -> Bool {

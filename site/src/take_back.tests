@@ -1,21 +1,13 @@
 import test_tabs { BrowserTab, css, open_tab, role, wait }
-import ./helpers { start_watch, states }
+import ./helpers { shift_at, start_watch, states }
 
 with test_tabs
 
 const button = "Take back the latest drop"
 
-fn market_day_at(time: Duration) -> BrowserTab {
-  tab = open_tab("/")
-  tab.set_frame_rate(20)
-  tab.click("Market Day")
-  wait(time)
-  tab
-}
-
 // Drops the boat of lemons that's crossing Solena's west pool at 9 s.
 fn drop_the_lemons() -> BrowserTab {
-  tab = market_day_at(9s)
+  tab = shift_at(:market_day, 9s)
   expect tab.is_disabled(button)
   tab.press("1")
   expect follows_lemons_in(tab, "Anelos")
@@ -60,7 +52,7 @@ test "U or its button returns a boat from open water to the same spot, with a sp
 }
 
 test "the button shows its key" {
-  tab = market_day_at(0s)
+  tab = shift_at(:market_day, 0s)
   expect tab.has_text(button, "Take back")
   expect tab.texts(css(".follow .shortcut")) == ["B", "N", "F", "U"]
 }
@@ -99,7 +91,7 @@ test "a pause, a tap on a bridge and a refused drop all leave the chance" {
 }
 
 test "only the latest of two drops is taken back" {
-  tab = market_day_at(10s)
+  tab = shift_at(:market_day, 10s)
   tab.press("1")
   wait(2s)
   tab.press("c")
@@ -129,8 +121,7 @@ test "a drop can be taken back however it was made" {
 }
 
 test "a rush order comes back with just what it has left, and its waiting stays where it stood" {
-  tab = start_watch(7)
-  tab.set_frame_rate(20)
+  tab = start_watch(7, frame_rate: 20)
   tab.click("Crown Bridge above")
   wait(13.25s)
   tab.press("2")
@@ -143,7 +134,8 @@ test "a rush order comes back with just what it has left, and its waiting stays 
 }
 
 test "a boat isn't taken back from under a bridge, but is once it's clear" {
-  tab = market_day_at(12s)
+  set_time_limit(2m)
+  tab = shift_at(:market_day, 12s)
   tab.press("x")
   wait(1s)
   expect tab.count(css(".above .followed.crossing .pearls")) == 1
@@ -155,7 +147,7 @@ test "a boat isn't taken back from under a bridge, but is once it's clear" {
 }
 
 test "a boat that's home stays home" {
-  tab = market_day_at(12s)
+  tab = shift_at(:market_day, 12s)
   tab.press("x")
   wait(2.4s)
   expect not tab.is_disabled(button) and tab.texts(css(".progress dd"))[1] == "1 of 56"

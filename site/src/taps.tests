@@ -1,6 +1,8 @@
 import random
-import test_tabs { BoundingBox, BrowserTab, css, open_tab, wait }
-import ./helpers { click_at, start, start_watch }
+import test_tabs { BoundingBox, BrowserTab, css, wait }
+import ./helpers {
+  Lockstep, board, click_at, middle_in_picture, one_tick, shift_at, start, start_watch,
+}
 import ./picture/layout { Point }
 import ./picture/pose { nearest_to, pose_of }
 import ./rules/game { Game }
@@ -8,18 +10,8 @@ import ./rules/map { Bridge, City, Pool }
 
 with test_tabs
 
-const board = css("svg.action")
 const solena = "Solena's boats"
 const anelos = "Anelos's boats"
-
-fn shift_at(title: Str, time: Duration) -> BrowserTab {
-  tab = open_tab("/")
-  tab.set_frame_rate(20)
-  tab.resize(1280, 800)
-  tab.click(title)
-  wait(time)
-  tab
-}
 
 fn levers(tab: BrowserTab) -> List<Text> { tab.texts(css(".lets")) }
 
@@ -27,7 +19,7 @@ test "a click on a pool drops its boat, though that sails under the pointer duri
   set_time_limit(2m)
   middle = layout.center(Pool.west.middle)
   (time, point) = each((9.15s, middle), (9.2s, middle), (9.5s, Point { x: 316.0, y: 407.0 }))
-  tab = shift_at("Market Day", time)
+  tab = shift_at(:market_day, time)
   click_at(tab, point, held: 100ms)
   expect tab.texts(css(".caption")) == ["A boat of lemons in Anelos, bound for the glasshouse."]
 }
@@ -57,7 +49,7 @@ test "two thumbs whose touches overlap swing both bridges, by their levers or on
 
 test "a click on a lever's word counts, though the word changes during it" {
   set_time_limit(2m)
-  tab = shift_at("First Light", 0s)
+  tab = start()
   tab.press("e")
   wait(700ms)
   tab.hover(css(".lets", text: "Changing"))
@@ -115,7 +107,7 @@ test "a thumb's tap counts, though the other one slides about meanwhile" {
 
 test "Drop takes the boat that was followed when it was pressed, whatever the other thumb follows" {
   set_time_limit(2m)
-  tab = shift_at("Market Day", 9s)
+  tab = shift_at(:market_day, 9s)
   tab.resize(390, 800)
   for key in ["1", "u"] { tab.press(key) }
 
@@ -129,7 +121,7 @@ test "Drop takes the boat that was followed when it was pressed, whatever the ot
 
 test "a click at the last moment of a boat's ring drops it" {
   set_time_limit(2m)
-  tab = shift_at("Market Day", 10.3s)
+  tab = shift_at(:market_day, 10.3s)
   wait(50ms)
   expect tab.count(css(".above .droppable")) == 1
   tab.hover(each(css(".above .droppable ~ g .hull"), "Drop a boat from the West pool above"))
@@ -217,61 +209,55 @@ fn act(edit model: Game, aim: Aim) {
   }
 }
 
-fn let_pass(edit model: Game, ticks: Int) {
-  wait(50ms * ticks)
-  for _ in 0..ticks { model.tick() }
-}
-
 // The rules run beside the page, and get each tap's move once.
 test "any tap acts once on what it pressed, however long it's held and whichever others overlap" {
   set_time_limit(5m)
-  var rng = random.new(each(1, 2)), model = Game(:shift(:spring_tide))
-  tab = shift_at("Spring Tide", 0s)
-  let_pass(edit model, 100)
+  var rng = random.new(each(1, 2)), both = Lockstep(:shift(:spring_tide), 20)
+  tab = both.tab
+  both.run(5s)
   for _ in 0..30 {
     if rng.below(3) == 0 {
-      click = draw_tap(tab, edit rng, model)
+      click = draw_tap(tab, edit rng, both.model)
       tab.point_at(click.target, click.x, click.y)
       tab.pointer_down()
-      if click.aim is not :bridge(_) { act(edit model, click.aim) }
-      let_pass(edit model, rng.below(12))
+      if click.aim is not :bridge(_) { act(edit both.model, click.aim) }
+      both.run(one_tick * rng.below(12))
       tab.pointer_up()
-      if click.aim is :bridge(_) { act(edit model, click.aim) }
+      if click.aim is :bridge(_) { act(edit both.model, click.aim) }
     } else {
       var fingers = List<(Int, Aim)>()
       for finger in 1..=1 + rng.below(3) {
-        touch = draw_tap(tab, edit rng, model)
+        touch = draw_tap(tab, edit rng, both.model)
         tab.finger_down(touch.target, touch.x, touch.y, finger: finger)
         fingers.push((finger, touch.aim))
-        let_pass(edit model, rng.below(4))
+        both.run(one_tick * rng.below(4))
       }
 
       rng.shuffle(edit fingers)
       for (finger, aim) in fingers {
         tab.finger_up(finger: finger)
-        act(edit model, aim)
-        let_pass(edit model, rng.below(4))
+        act(edit both.model, aim)
+        both.run(one_tick * rng.below(4))
       }
     }
 
-    expect levers(tab) == Bridge.all
-      .map(it => model.town.pair(it))
-      .map(it => if it.is_settled() { "{it.wanted.title}'s boats" } else { "Changing" })
+    expect levers(tab)
+      == Bridge.all
+        .map(it => both.model.town.pair(it))
+        .map(it => if it.is_settled() { "{it.wanted.title}'s boats" } else { "Changing" })
     for city in City.all {
       expect tab.count(css(".{city.name} .vehicle"))
-        == model.town.travelers.count(it => it.city == city and it.has_set_out())
+        == both.model.town.travelers.count(it => it.city == city and it.has_set_out())
     }
 
     // A boat that has been dropped takes this long to turn over.
-    let_pass(edit model, 10)
+    both.run(one_tick * 10)
   }
 }
 
 test "a click on a waiting boat's bow drops it, and one on the deck beyond swings the bridge" {
   set_time_limit(2m)
-  tab = shift_at("Spring Tide", 0s)
-  tab.set_frame_rate(4)
-  wait(40s)
+  tab = shift_at(:spring_tide, 40s, frame_rate: 4)
   y = each(287.0, 293.0, 324.0)
   click_at(tab, Point { x: 533.0, y }, held: 100ms)
   if y == 324.0 {
@@ -285,9 +271,7 @@ test "a click on a waiting boat's bow drops it, and one on the deck beyond swing
 // A point of the picture that's just inside a ring as it's drawn now, on the side of the nearest
 // bridge, and turned from there by `radians`.
 fn inside_edge(tab: BrowserTab, ring: BoundingBox, radians: F64) -> Point {
-  whole = tab.bounding_box(board)
-  middle = Point { x: ring.x + ring.width / 2.0 - whole.x, y: ring.y + ring.height / 2.0 - whole.y }
-    * (layout.width / whole.width)
+  middle = middle_in_picture(tab, ring)
   bridges = Bridge.all.flat_map(it => City.all.map(city => layout.center(it.tile).seen_in(city)))
   toward = (bridges.min_by(it => it.distance_to(middle)) else panic("there are bridges")) - middle
   angle = toward.y.atan2(toward.x) + radians
@@ -298,8 +282,7 @@ test "no click or touch inside a white ring swings a bridge, whether the boat wa
   set_time_limit(5m)
   is_phone = each(false, true)
   var rng = random.new(if is_phone { 1 } else { 2 }), taps = 0
-  tab = shift_at("Spring Tide", 0s)
-  tab.set_frame_rate(4)
+  tab = shift_at(:spring_tide, 0s, frame_rate: 4)
   if is_phone { tab.resize(390, 800) }
   for _ in 0..60 {
     wait(1s)

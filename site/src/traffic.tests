@@ -1,7 +1,6 @@
 // The times and places here are worked out by hand from the first shift's timetable.
-import test_tabs { css, open_tab, role, wait }
-import ./helpers { click_at, start, states }
-import ./rules/game { Game }
+import test_tabs { css, role, wait }
+import ./helpers { Lockstep, board, click_at, start, states }
 import ./words
 
 with test_tabs
@@ -51,16 +50,11 @@ test "only a long queue's badge turns red" {
 
 test "in a crowd, a tap goes to the traveler that it's nearest to" {
   set_time_limit(3m)
-  tab = open_tab("/")
-  tab.set_frame_rate(4)
-  tab.click("Spring Tide")
-  wait(50s)
+  var both = Lockstep(:shift(:spring_tide), 4), taps = 0
+  both.run(50s)
+  (tab, everyone) = (both.tab, both.model.town.travelers)
   tab.press("p")
 
-  var model = Game(:shift(:spring_tide)), taps = 0
-  for _ in 0..50 * 20 { model.tick() }
-
-  everyone = model.town.travelers
   in_sight = everyone.filter(it => it.has_set_out())
   middles =
     in_sight.map(it => (pose_of(it, 0.0).position + pulled_over(it, everyone)).seen_in(it.city))
@@ -99,28 +93,27 @@ fn is_turning_alone(cart: Traveler, everyone: [Traveler]) -> Bool {
 
 test "a click on a cart counts, though it turns or passes another during it" {
   set_time_limit(3m)
-  tab = open_tab("/")
-  tab.set_frame_rate(10)
-  tab.click("Market Day")
-  var model = Game(:shift(:market_day)), clicks = 0, caption = ""
+  var both = Lockstep(:shift(:market_day), 10), clicks = 0, caption = ""
+  tab = both.tab
 
   // With Eel Bridge down, the carts above go round by the quay.
-  tab.press("a")
-  model.tap(:eel)
-  while model.ticks < 400 {
-    everyone = model.town.travelers
+  both.swing(:eel)
+  while both.model.ticks < 400 {
+    everyone = both.model.town.travelers
     turning =
       everyone.first_where(it => is_turning_alone(it, everyone) and words.errand(it) != caption)
     if turning is some(cart) {
-      click_at(tab, pose_of(cart, 1.0).position.seen_in(cart.city), held: 200ms)
       caption = words.errand(cart)
+      point = pose_of(cart, 1.0).position.seen_in(cart.city)
+      tab.point_at(board, point.x, point.y)
+      tab.pointer_down()
+      both.run(200ms)
+      tab.pointer_up()
       expect tab.texts(css(".caption")) == [caption]
       clicks += 1
     } else {
-      wait(200ms)
+      both.run(200ms)
     }
-
-    for _ in 0..4 { model.tick() }
   }
 
   expect clicks > 5

@@ -1,5 +1,5 @@
 import test_tabs { becomes_true, css, wait }
-import ./helpers { start, start_watch, win_first_light }
+import ./helpers { neglected, start, start_watch, win_first_light }
 import ./rules/game { Game }
 import ./rules/map { Mode }
 
@@ -73,12 +73,10 @@ test "a neglected watch ends at its third spoiled order, and in the same way at 
 
 test "a watch that ends in a jam names the city, and compares the two as a shift does" {
   set_time_limit(2m)
-  var model = Game(:watch(1))
-  while not model.is_over() { model.tick() }
-
+  outcome = neglected(:watch(1)).outcome()
   tab = start_watch(1)
   wait(64s)
-  (above, below) = (model.outcome().above, model.outcome().below)
+  (above, below) = (outcome.above, outcome.below)
   expect tab.texts(css(".verdict hgroup > *")) == [
     "Long Watch 1",
     "Score 3 with 2 spoiled",
