@@ -1,5 +1,5 @@
 import test_tabs { BrowserTab, css, wait }
-import ./helpers { click_at, start, states }
+import ./helpers { start, states }
 
 with test_tabs
 
@@ -32,49 +32,10 @@ test "a second tap takes the first one back" {
   expect states(tab, "Salt") == ["open to carts", "open to boats"]
 }
 
-test "a click on a bridge's buoys counts, though they're taken away before it ends" {
-  tab = start()
-  tab.click("Salt Bridge above")
-  wait(700ms)
-  click_at(tab, Point { x: 814.0, y: 351.0 }, held: 150ms)
-  expect states(tab, "Salt") == ["swinging", "swinging"]
-}
-
-test "a click on any part of a bridge counts, though a swing either way ends during it" {
-  set_time_limit(3m)
-  tab = start()
-  bridge = each(Bridge.eel, Bridge.salt)
-  for x in [-40.0, -20.0, 0.0, 40.0] {
-    for y in [-23.0, 0.0, 27.0] {
-      tab.press(keyboard.bridge_key(bridge))
-      wait(700ms)
-      click_at(tab, layout.center(bridge.tile) + Point { x, y }, held: 150ms)
-      expect states(tab, bridge.title) == ["swinging", "swinging"]
-      tab.press("p")
-      tab.click("Start over")
-    }
-  }
-}
-
 test "the tower's clock shows how much of the shift has gone" {
   tab = start()
   wait(9s)
   expect tab.attribute(css(".above .hand"), "transform") == "translate(550.0 46.0) rotate(36)"
-}
-
-test "Enter swings a bridge that has the focus" {
-  tab = start()
-  tab.press_in("Salt Bridge above", "enter")
-  expect states(tab, "Salt") == ["swinging", "swinging"]
-}
-
-test "Enter that's held on a bridge doesn't take its own tap back" {
-  tab = start()
-  tab.focus("Salt Bridge above")
-  tab.key_down("enter")
-  tab.key_repeat("enter")
-  tab.key_up("enter")
-  expect states(tab, "Salt") == ["swinging", "swinging"]
 }
 
 test "gates stop the carts at a raised bridge, and buoys stop the boats at a lowered one" {

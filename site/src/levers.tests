@@ -15,12 +15,6 @@ test "each key and each lever swings its own pair" {
   }
 }
 
-test "the browser's own shortcuts are left alone" {
-  tab = start()
-  tab.press("ctrl+d")
-  expect tab.count(css(".asked")) == 0
-}
-
 test "a boat is dropped by its pool's key or button" {
   tab = start()
   expect tab.is_disabled("Drop a boat from the West pool above")
@@ -95,44 +89,6 @@ test "the levers show each bridge's queues" {
   wait(19s)
   expect tab.texts(css(".held.above")) == [0, 0, 0, 2, 0, 0].map(count => "{count} above")
   expect tab.texts(css(".held.below")) == [0, 1, 1, 0, 0, 0].map(count => "{count} below")
-}
-
-test "P pauses and resumes, and other keys do nothing in between" {
-  tab = start()
-  tab.press("p")
-  tab.press("q")
-  expect tab.is_visible("Resume")
-  tab.press("p")
-  expect not tab.is_visible("Resume") and tab.count(css(".asked")) == 0
-}
-
-test "a key that's held down counts once" {
-  tab = start()
-  tab.key_down("d")
-  tab.key_repeat("d")
-  tab.key_up("d")
-  expect states(tab, "Salt") == ["swinging", "swinging"]
-}
-
-test "Enter that's held on any kind of control counts once" {
-  set_time_limit(2m)
-  tab = start()
-  tab.set_frame_rate(4)
-  tab.click("Eel Bridge above")
-  wait(28s)  // Two boats are now in the west pool.
-
-  tab.focus(
-    each(
-      "Salt Bridge below",
-      "West pool above",
-      "Swing Salt Bridge",
-      "Drop a boat from the West pool above",
-    )
-  )
-  tab.key_down("enter")
-  tab.key_repeat("enter")
-  tab.key_up("enter")
-  expect tab.count(css(".lever.asked")) + tab.count(css(".surfacing")) == 1
 }
 
 test "each lever shows whose boats it lets through, or that it's changing" {

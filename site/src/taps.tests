@@ -1,12 +1,15 @@
 import random
 import test_tabs { BoundingBox, BrowserTab, css, wait }
 import ./helpers {
-  Lockstep, board, click_at, middle_in_picture, one_tick, shift_at, start, start_watch,
+  Lockstep, board, click_at, middle_in_picture, one_tick, shift_at, start, start_watch, states,
 }
+import ./keyboard
 import ./picture/layout { Point }
 import ./picture/pose { nearest_to, pose_of }
 import ./rules/game { Game }
 import ./rules/map { Bridge, City, Pool }
+import ./rules/traveler { Traveler }
+import ./words
 
 with test_tabs
 
@@ -22,6 +25,86 @@ test "a click on a pool drops its boat, though that sails under the pointer duri
   tab = shift_at(:market_day, time)
   click_at(tab, point, held: 100ms)
   expect tab.texts(css(".caption")) == ["A boat of lemons in Anelos, bound for the glasshouse."]
+}
+
+test "a click at the last moment of a boat's ring drops it" {
+  set_time_limit(2m)
+  tab = shift_at(:market_day, 10.3s)
+  wait(50ms)
+  expect tab.count(css(".above .droppable")) == 1
+  tab.hover(each(css(".above .droppable ~ g .hull"), "Drop a boat from the West pool above"))
+  tab.pointer_down()
+  wait(100ms)
+  tab.pointer_up()
+  expect tab.texts(css(".caption")) == ["A boat of lemons in Anelos, bound for the glasshouse."]
+  expect tab.count(css(".followed .droppable")) == 0
+}
+
+test "a click on a lever's word counts, though the word changes during it" {
+  set_time_limit(2m)
+  tab = start()
+  tab.press("e")
+  wait(700ms)
+  tab.hover(css(".lets", text: "Changing"))
+  tab.pointer_down()
+  wait(100ms)
+  tab.pointer_up()
+  wait(2.2s)
+  expect levers(tab)[2] == anelos
+}
+
+test "a click on any part of a bridge counts, though a swing either way ends during it" {
+  set_time_limit(3m)
+  tab = start()
+  bridge = each(Bridge.eel, Bridge.salt)
+  for x in [-40.0, -20.0, 0.0, 40.0] {
+    for y in [-23.0, 0.0, 27.0] {
+      tab.press(keyboard.bridge_key(bridge))
+      wait(700ms)
+      click_at(tab, layout.center(bridge.tile) + Point { x, y }, held: 150ms)
+      expect states(tab, bridge.title) == ["swinging", "swinging"]
+      tab.press("p")
+      tab.click("Start over")
+    }
+  }
+}
+
+// Whether a cart is rounding a corner that it has to itself. It's then drawn afresh, and may be
+// moved in front of others. Neither ever happens to a boat.
+fn is_turning_alone(cart: Traveler, everyone: [Traveler]) -> Bool {
+  cart.mode() == :cart
+    and cart.ticks_left > 2
+    and cart.behind != cart.tile
+    and cart.tile - cart.behind != cart.ahead() - cart.tile
+    and everyone.count(it => it.city == cart.city and it.tile == cart.tile) == 1
+}
+
+test "a click on a cart counts, though it turns or passes another during it" {
+  set_time_limit(3m)
+  var both = Lockstep(:shift(:market_day), 10), clicks = 0, caption = ""
+  tab = both.tab
+
+  // With Eel Bridge down, the carts above go round by the quay.
+  both.swing(:eel)
+  while both.model.ticks < 400 {
+    everyone = both.model.town.travelers
+    turning =
+      everyone.first_where(it => is_turning_alone(it, everyone) and words.errand(it) != caption)
+    if turning is some(cart) {
+      caption = words.errand(cart)
+      point = pose_of(cart, 1.0).position.seen_in(cart.city)
+      tab.point_at(board, point.x, point.y)
+      tab.pointer_down()
+      both.run(200ms)
+      tab.pointer_up()
+      expect tab.texts(css(".caption")) == [caption]
+      clicks += 1
+    } else {
+      both.run(200ms)
+    }
+  }
+
+  expect clicks > 5
 }
 
 test "two thumbs whose touches overlap swing both bridges, by their levers or on the board" {
@@ -47,19 +130,6 @@ test "two thumbs whose touches overlap swing both bridges, by their levers or on
   expect levers(tab) == [anelos, solena, solena, solena, anelos, anelos]
 }
 
-test "a click on a lever's word counts, though the word changes during it" {
-  set_time_limit(2m)
-  tab = start()
-  tab.press("e")
-  wait(700ms)
-  tab.hover(css(".lets", text: "Changing"))
-  tab.pointer_down()
-  wait(100ms)
-  tab.pointer_up()
-  wait(2.2s)
-  expect levers(tab)[2] == anelos
-}
-
 test "a finger that comes down on a bridge and scrolls the page swings nothing" {
   set_time_limit(2m)
   tab = start_watch(7)
@@ -70,16 +140,6 @@ test "a finger that comes down on a bridge and scrolls the page swings nothing" 
   tab.finger_move(board, crown.x, 0.0)
   tab.finger_up()
   expect tab.bounding_box(board).y < top and tab.count(css(".asked")) == 0
-}
-
-test "a right click swings nothing, and Enter or Space on a lever swings it once" {
-  tab = start()
-  tab.right_click("Mill Bridge above")
-  tab.right_click("Swing Clock Bridge")
-  tab.press_in("Swing Glass Bridge", "enter")
-  tab.press_in("Swing Salt Bridge", "space")
-  wait(1s)
-  expect levers(tab) == [solena, solena, solena, solena, anelos, solena]
 }
 
 test "a mouse that's dragged off a bridge or a lever before it's let go swings nothing" {
@@ -119,19 +179,6 @@ test "Drop takes the boat that was followed when it was pressed, whatever the ot
   expect tab.texts(css(".caption")) == ["A boat of lemons in Anelos, bound for the glasshouse."]
 }
 
-test "a click at the last moment of a boat's ring drops it" {
-  set_time_limit(2m)
-  tab = shift_at(:market_day, 10.3s)
-  wait(50ms)
-  expect tab.count(css(".above .droppable")) == 1
-  tab.hover(each(css(".above .droppable ~ g .hull"), "Drop a boat from the West pool above"))
-  tab.pointer_down()
-  wait(100ms)
-  tab.pointer_up()
-  expect tab.texts(css(".caption")) == ["A boat of lemons in Anelos, bound for the glasshouse."]
-  expect tab.count(css(".followed .droppable")) == 0
-}
-
 test "a touch that's interrupted, or that outlasts its game, makes no move" {
   set_time_limit(2m)
   tab = start()
@@ -156,6 +203,52 @@ test "on a phone, a finger on a boat that's waiting at a bridge isn't drawn to t
   wait(19s)
   tab.tap(css(".below .boat.waiting:not(:has(.droppable))"))
   expect tab.has_text(css(".caption"), "A boat of") and tab.count(css(".asked")) == 0
+}
+
+test "a right click swings nothing, and Enter or Space on a lever swings it once" {
+  tab = start()
+  tab.right_click("Mill Bridge above")
+  tab.right_click("Swing Clock Bridge")
+  tab.press_in("Swing Glass Bridge", "enter")
+  tab.press_in("Swing Salt Bridge", "space")
+  wait(1s)
+  expect levers(tab) == [solena, solena, solena, solena, anelos, solena]
+}
+
+test "Enter swings a bridge that has the focus" {
+  tab = start()
+  tab.press_in("Salt Bridge above", "enter")
+  expect states(tab, "Salt") == ["swinging", "swinging"]
+}
+
+test "Enter that's held on a bridge doesn't take its own tap back" {
+  tab = start()
+  tab.focus("Salt Bridge above")
+  tab.key_down("enter")
+  tab.key_repeat("enter")
+  tab.key_up("enter")
+  expect states(tab, "Salt") == ["swinging", "swinging"]
+}
+
+test "Enter that's held on any kind of control counts once" {
+  set_time_limit(2m)
+  tab = start()
+  tab.set_frame_rate(4)
+  tab.click("Eel Bridge above")
+  wait(28s)  // Two boats are now in the west pool.
+
+  tab.focus(
+    each(
+      "Salt Bridge below",
+      "West pool above",
+      "Swing Salt Bridge",
+      "Drop a boat from the West pool above",
+    )
+  )
+  tab.key_down("enter")
+  tab.key_repeat("enter")
+  tab.key_up("enter")
+  expect tab.count(css(".lever.asked")) + tab.count(css(".surfacing")) == 1
 }
 
 type Aim = bridge(Bridge) | pool(pool: Pool, city: City) | boat(id: Int)

@@ -1,6 +1,6 @@
 // The times and places here are worked out by hand from the first shift's timetable.
 import test_tabs { css, role, wait }
-import ./helpers { Lockstep, board, click_at, start, states }
+import ./helpers { Lockstep, click_at, start, states }
 import ./words
 
 with test_tabs
@@ -79,42 +79,4 @@ test "in a crowd, a tap goes to the traveler that it's nearest to" {
   }
 
   expect taps > 50
-}
-
-// Whether a cart is rounding a corner that it has to itself. It's then drawn afresh, and may be
-// moved in front of others. Neither ever happens to a boat.
-fn is_turning_alone(cart: Traveler, everyone: [Traveler]) -> Bool {
-  cart.mode() == :cart
-    and cart.ticks_left > 2
-    and cart.behind != cart.tile
-    and cart.tile - cart.behind != cart.ahead() - cart.tile
-    and everyone.count(it => it.city == cart.city and it.tile == cart.tile) == 1
-}
-
-test "a click on a cart counts, though it turns or passes another during it" {
-  set_time_limit(3m)
-  var both = Lockstep(:shift(:market_day), 10), clicks = 0, caption = ""
-  tab = both.tab
-
-  // With Eel Bridge down, the carts above go round by the quay.
-  both.swing(:eel)
-  while both.model.ticks < 400 {
-    everyone = both.model.town.travelers
-    turning =
-      everyone.first_where(it => is_turning_alone(it, everyone) and words.errand(it) != caption)
-    if turning is some(cart) {
-      caption = words.errand(cart)
-      point = pose_of(cart, 1.0).position.seen_in(cart.city)
-      tab.point_at(board, point.x, point.y)
-      tab.pointer_down()
-      both.run(200ms)
-      tab.pointer_up()
-      expect tab.texts(css(".caption")) == [caption]
-      clicks += 1
-    } else {
-      both.run(200ms)
-    }
-  }
-
-  expect clicks > 5
 }
