@@ -1,5 +1,6 @@
 import test_tabs { BrowserTab, css, open_tab, wait }
 import ./helpers { start, start_watch, states }
+import ./moments
 
 with test_tabs
 
@@ -32,7 +33,7 @@ test "on a phone that's on its side, the result opens at its comparison of the c
   tab = start()
   tab.resize(800, 360)
   tab.set_frame_rate(4)
-  wait(92s)
+  wait(moments.first_light_result)
   expect is_in_view(tab, css(".verdict h2"), 360)
 }
 
@@ -55,7 +56,7 @@ test "in a window of any shape, both cities are in view, and so are the result a
   }
 
   tab.press("p")
-  wait(92s)
+  wait(moments.first_light_result)
   expect tab.is_focused("Try again")
   for (width, height) in windows.reversed() {
     tab.resize(width, height)
@@ -69,7 +70,7 @@ test "at 390 by 800, all that's needed in a shift or a watch shows without scrol
   tab = if is_watch { start_watch(7) } else { start() }
   tab.set_frame_rate(4)
   tab.resize(390, 800)
-  wait(16s)
+  wait(16s)  // In the watch, the second order has been announced.
 
   var parts: List<Text> = [".stage", ".levers", ".total.above", ".total.below", ".desk > header"]
   parts += if is_watch { [".counts", ".announcement.due"] } else { [".goals", ".progress"] }
@@ -102,7 +103,7 @@ test "on a phone that's on its side, a watch's result and its buttons are in vie
   set_time_limit(2m)
   tab = start_watch(7)
   tab.resize(568, 320)
-  wait(38s)
+  wait(moments.watch_7_result)
   expect is_in_view(tab, css(".verdict hgroup"), 320) and is_in_view(tab, "Watch 8", 320)
 }
 

@@ -1,5 +1,6 @@
 import test_tabs { BrowserTab, css, wait }
 import ./helpers { start, states }
+import ./moments
 
 with test_tabs
 
@@ -26,7 +27,7 @@ test "a tap on a bridge, or on its reflection, swings both" {
 test "a second tap takes the first one back" {
   tab = start()
   tab.click("Salt Bridge above")
-  wait(400ms)
+  wait(400ms)  // That's half of a swing.
   tab.click("Salt Bridge below")
   wait(500ms)
   expect states(tab, "Salt") == ["open to carts", "open to boats"]
@@ -34,7 +35,7 @@ test "a second tap takes the first one back" {
 
 test "the tower's clock shows how much of the shift has gone" {
   tab = start()
-  wait(9s)
+  wait(moments.first_light_bell / 10)
   expect tab.attribute(css(".above .hand"), "transform") == "translate(550.0 46.0) rotate(36)"
 }
 
@@ -48,6 +49,6 @@ test "gates stop the carts at a raised bridge, and buoys stop the boats at a low
 
 test "each bridge shows its key, and so does a pool that has a boat in it" {
   tab = start()
-  wait(5s)
+  wait(moments.tulips_in_west_pool)
   expect tab.texts(css(".key-hint text")).join("") == "QWEASD1QWEASD"
 }

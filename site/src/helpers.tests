@@ -77,13 +77,13 @@ pub fn states(tab: BrowserTab, bridge: Str) -> List<Text> {
 // Wins the first shift slowly, by letting everyone queue and then clearing each city in turn.
 pub fn win_first_light(tab: BrowserTab) {
   tab.set_frame_rate(5)
-  wait(45s)
+  wait(45s)  // Everyone has set out.
   for bridge in ["Mill", "Clock", "Eel"] { tab.click("{bridge} Bridge above") }
 
-  wait(24s)
+  wait(24s)  // All who were held at those three have crossed.
   for bridge in Bridge.all { tab.click("{bridge.title} Bridge below") }
 
-  wait(20s)
+  wait(20s)  // Everyone is home, and the result has opened.
 }
 
 // Clicks a point of the whole picture. A person's click takes a moment, while the game goes on.

@@ -1,5 +1,6 @@
 import test_tabs { css, wait }
 import ./helpers { Lockstep, start, states }
+import ./moments
 import ./picture/pose { pose_of }
 
 with test_tabs
@@ -18,7 +19,7 @@ test "each key and each lever swings its own pair" {
 test "a boat is dropped by its pool's key or button" {
   tab = start()
   expect tab.is_disabled("Drop a boat from the West pool above")
-  wait(5s)
+  wait(moments.tulips_in_west_pool)
   tab.press("1")
   expect tab.count(css(".below .boat .tulips")) == 1
   tab.press("z")
@@ -32,7 +33,7 @@ test "the keys can follow the second boat of a queue, and drop just that one" {
   tab = start()
   tab.set_frame_rate(4)
   tab.press("a")
-  wait(28s)
+  wait(moments.two_boats_held_in_west_pool)
 
   wanted = "A boat of lemons in Solena, bound for the windmill."
   for _ in 0..tab.count(css(".vehicle")) {
@@ -47,7 +48,7 @@ test "the keys can follow the second boat of a queue, and drop just that one" {
 test "whoever is drawn can be followed by a key or a button, either way round, even in a pause" {
   set_time_limit(2m)
   var both = Lockstep(:shift(:spring_tide), 4)
-  both.run(50s)
+  both.run(moments.spring_tide_jam)
   (tab, everyone) = (both.tab, both.model.town.travelers)
   tab.press("p")
 
@@ -69,14 +70,14 @@ test "whoever is drawn can be followed by a key or a button, either way round, e
 test "a followed boat can be dropped only in still water, and not in a pause" {
   tab = start()
   tab.press("f")
-  wait(2s)
+  wait(2s)  // The tulips are in open water.
   for _ in 0..tab.count(css(".vehicle")) {
     if not tab.has_text(css(".caption"), "A boat of tulips") { tab.press("n") }
   }
 
   tab.press("f")
   expect tab.is_disabled("Drop the followed boat")
-  wait(3s)
+  wait(moments.tulips_in_west_pool - 2s)
   for key in ["p", "f", "p"] { tab.press(key) }
 
   expect tab.count(css(".above .boat .tulips")) == 1
@@ -86,7 +87,7 @@ test "a followed boat can be dropped only in still water, and not in a pause" {
 
 test "the levers show each bridge's queues" {
   tab = start()
-  wait(19s)
+  wait(moments.three_queues)
   expect tab.texts(css(".held.above")) == [0, 0, 0, 2, 0, 0].map(count => "{count} above")
   expect tab.texts(css(".held.below")) == [0, 1, 1, 0, 0, 0].map(count => "{count} below")
 }
@@ -99,11 +100,11 @@ test "each lever shows whose boats it lets through, or that it's changing" {
   expect tab.texts(css(".lets"))[2] == "Changing"
 
   // A barge is under Eel Bridge, which lets nobody else through while it clears.
-  wait(6s)
+  wait(moments.tulips_under_eel)
   tab.press("a")
   wait(1s)
   expect tab.texts(css(".lets")) == [solena, solena, solena, "Changing", anelos, anelos]
-  wait(1.5s)
+  wait(1.5s)  // The barge is through, and the pair has swung.
   expect tab.texts(css(".lets"))[3] == anelos
 }
 

@@ -1,5 +1,6 @@
 import test_tabs { css, open_tab, wait }
 import ./helpers { start, states }
+import ./moments
 
 with test_tabs
 
@@ -25,7 +26,7 @@ test "a bridge can be tried from the menu, as its words invite" {
 
 test "a pause stops the clock, and takes no taps" {
   tab = start()
-  wait(5.2s)
+  wait(moments.tulips_in_west_pool + 200ms)  // That's clear of the second at which the clock turns.
   tab.click("Pause")
   expect tab.count(css(".above .droppable")) == 1
   tab.click("Glass Bridge above")

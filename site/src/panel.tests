@@ -7,7 +7,7 @@ with test_tabs
 // and a cart from 306. Two boats and a cart get home.
 test "the desk shows the clock, who's home, and each city's waiting" {
   tab = start()
-  wait(22.15s)
+  wait(one_tick * 443)
   expect tab.texts(css(".progress dd")) == ["1:08", "3 of 21"]
   expect tab.texts(css(".total b")) == ["Solena", "Anelos"]
   expect tab.texts(css(".total strong")) == ["19 s", "16 s"]
@@ -22,7 +22,7 @@ test "the advice follows what's happening" {
   tab = start()
   tab.click("Eel Bridge above")
   expect tab.has_text(css(".caption"), "Tap a bridge")
-  wait(9s)
+  wait(9s)  // The tulips wait in the west pool, and someone is using Salt Bridge.
   expect tab.has_text(css(".caption"), "A boat is waiting in still water.")
   tab.click("Salt Bridge above")
   expect tab.has_text(css(".caption"), "That pair is in use.")
@@ -30,7 +30,7 @@ test "the advice follows what's happening" {
 
 test "an order is announced in words five seconds ahead, and a pause leaves that as it is" {
   tab = start_watch(7)
-  wait(4s)
+  wait(4s)  // The first order sets out at 10 s, and the second at 20 s.
   expect tab.texts(css(".announcement")) == [""]
   wait(2s)
   first = "Rush order in Solena: a boat of lemons, from the clock tower to the windmill."
@@ -52,10 +52,10 @@ test "a watch's desk counts the fresh and the spoiled, and how near each city is
   tab = start_watch(1)
   expect tab.texts(css(".counts dt"))
     == ["Home fresh", "Spoiled", "Solena waiting", "Anelos waiting"]
-  wait(18s)
+  wait(18s)  // The first order has spoiled.
   expect tab.texts(css(".counts dd")) == ["0", "1 of 3", "4 of 12", "2 of 12"]
   expect tab.count(css(".counts .near")) == 0
-  wait(42s)
+  wait(42s)  // In 2.55 s more, a twelfth will wait in Anelos.
   expect tab.texts(css(".counts dd")) == ["3", "2 of 3", "9 of 12", "11 of 12"]
   expect tab.count(css(".counts .near")) == 3
 }

@@ -1,5 +1,6 @@
 import test_tabs { BrowserTab, css, wait }
 import ./helpers { Lockstep, click_at, in_picture, shift_at, start }
+import ./moments
 import ./picture/layout { Point }
 import ./picture/pose { pose_of }
 import ./rules/traveler { Traveler }
@@ -11,7 +12,7 @@ with test_tabs
 fn start_with_a_boat_held() -> BrowserTab {
   tab = start()
   tab.click("Eel Bridge above")
-  wait(7s)
+  wait(moments.tulips_held_in_west_pool)
   tab
 }
 
@@ -50,7 +51,7 @@ test "a boat in open water is only followed, and only until it arrives" {
   expect tab.is_visible("A boat of tulips in Solena, bound for the windmill.")
   expect tab.count(css(".above .route")) == 1 and tab.count(css(".below .route")) == 0
 
-  wait(9s)
+  wait(9s)  // It has reached the windmill.
   expect tab.count(css(".route")) == 0
 }
 
@@ -70,7 +71,7 @@ test "a finger on one of two boats in a pool drops only that one" {
   set_time_limit(2m)
   tab = start_with_a_boat_held()
   tab.set_frame_rate(5)
-  wait(21s)
+  wait(moments.two_boats_held_in_west_pool - moments.tulips_held_in_west_pool)
   expect tab.count(css(".above .droppable")) == 2
 
   tab.tap(css(".above .boat:has(.lemons)"))
@@ -127,7 +128,7 @@ test "each pool of each city drops its own boat, by its key, its button or its w
 
 test "the third boat of a queue isn't drawn in a pool that it can't be dropped from" {
   set_time_limit(2m)
-  tab = shift_at(:spring_tide, 90s, frame_rate: 4)
+  tab = shift_at(:spring_tide, 90s, frame_rate: 4)  // Everyone has set out.
 
   third = ".below .boat.waiting[transform='translate(220.0 407.0)']"
   expect tab.count(css("{third} .droppable")) == 0
@@ -158,7 +159,7 @@ test "each pool is drawn over all of its own tiles, and reaches into no other wa
 
 test "a tap on a queued boat's stern drops that boat, and not the one behind it" {
   set_time_limit(2m)
-  tab = shift_at(:spring_tide, 50s, frame_rate: 4)
+  tab = shift_at(:spring_tide, moments.spring_tide_jam, frame_rate: 4)
 
   // A boat of tulips heads the round pool's queue, with its middle at (533, 270).
   click_at(tab, Point { x: 533.0, y: 257.0 })

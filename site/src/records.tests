@@ -1,5 +1,6 @@
 import test_tabs { css, open_tab, wait }
 import ./helpers { neglected, start, start_watch, win_first_light }
+import ./moments
 
 test "a win is remembered after a reload, and the next shift is offered" with test_tabs {
   set_time_limit(2m)
@@ -66,7 +67,7 @@ test "a first watch's score is kept beside the records of the shifts" with test_
   expect tab.count(css(".best-watch")) == 0
 
   tab.click("Start the watch")
-  wait(64s)
+  wait(moments.watch_1_result)
   tab.reload()
   expect tab.texts(css(".best-watch")) == ["Best score 3, in watch 1"]
   expect tab.texts(css(".best")) == ["Best 13 s", "", "", ""] and tab.count(css(".best .won")) == 3
@@ -80,7 +81,7 @@ test "an equal score replaces the best watch only with less waiting in the slowe
   seconds = max(outcome.above, outcome.below) + extra
   tab = start_watch(1)
   tab.store(:local, "best-watch", `{"record":{"number":30,"score":3,"seconds":` + "{seconds}}}")
-  wait(64s)
+  wait(moments.watch_1_result)
   tab.click("All shifts")
   expect tab.texts(css(".best-watch")) == ["Best score 3, in watch {kept}"]
 }
@@ -88,14 +89,14 @@ test "an equal score replaces the best watch only with less waiting in the slowe
 test "a watch that's abandoned, or that scores 0, sets no record" with test_tabs {
   set_time_limit(2m)
   tab = start_watch(1)
-  wait(60s)
+  wait(60s)  // It's about to end, with a score that would count.
   expect tab.texts(css(".counts dd"))[0] == "3"
   tab.press("p")
   tab.click("All shifts")
 
   tab.type("Watch number", "7")
   tab.click("Start the watch")
-  wait(37.5s)
+  wait(moments.watch_7_result)
   expect tab.has_text(css(".score"), "Score 0")
   tab.reload()
   expect tab.is_visible("Choose a shift") and tab.count(css(".best-watch")) == 0

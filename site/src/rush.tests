@@ -1,5 +1,6 @@
 import test_tabs { BrowserTab, css, role, wait }
 import ./helpers { middle_in_picture, start_watch }
+import ./moments
 import ./rules/map { Place }
 import ./rules/watch
 
@@ -7,17 +8,16 @@ with test_tabs
 
 test "an order appears at its mark, and is an ordinary traveler once it has spoiled" {
   tab = start_watch(7)
-  wait(4s)
+  wait(4s)  // It's a second until the first order is announced.
   expect tab.count(css(".rush")) == 0
   wait(2s)
   expect tab.is_visible(role(:img, "A rush order will appear at the clock tower above"))
   expect (tab.attribute(css(".mark > g"), "style") else "").contains("550px")
 
-  wait(4.25s)
+  wait(4.25s)  // It set out a frame ago.
   expect tab.count(css(".mark")) == 0 and tab.texts(css(".order text")) == ["3.0 s"]
 
-  // It stands in the round pool from 13.6 s.
-  wait(6.25s)
+  wait(6.25s)  // It has stood in the round pool for 2.9 s.
   expect tab.texts(css(".order.low text")) == ["0.1 s"]
   wait(250ms)
   expect tab.count(css(".order")) == 0 and tab.count(css(".above .boat.waiting .lemons")) == 1
@@ -25,7 +25,7 @@ test "an order appears at its mark, and is an ordinary traveler once it has spoi
 
 test "what an order has left is the same after a pause, and after a drop each way" {
   tab = start_watch(7, frame_rate: 10)
-  wait(15.6s)
+  wait(moments.first_order_stands + 2s)
   expect tab.is_visible(role(:img, "A rush order above, with 1.0 s left"))
   tab.press("p")
   wait(1m)
@@ -67,8 +67,11 @@ test "the mark and then the order show at its origin, or at the board's edge if 
   place = layout.center(origin.tile)
   tab = start_watch(watch_from(origin))
 
-  // By the time that the order is drawn, it has gone a little way.
-  for (delay, part, slack) in [(6s, ".mark", 1.0), (4.25s, ".order", 20.0)] {
+  // The order is first drawn 4.25 s later, a frame after it sets out, so it has gone a little way.
+  for (delay, part, slack) in [
+    (moments.first_order_announced, ".mark", 1.0),
+    (4.25s, ".order", 20.0),
+  ] {
     wait(delay)
     for (width, edge) in [(1280, 50.0), (390, 138.0)] {
       tab.resize(width, 800)
@@ -81,7 +84,7 @@ test "the mark and then the order show at its origin, or at the board's edge if 
 
 test "an order's diamond goes with it into the lower city" {
   tab = start_watch(7)
-  wait(14s)
+  wait(14s)  // The first order stands in the round pool.
   tab.press("2")
   wait(1s)
   expect middle_of(tab, ".order .diamond").distance_to(middle_of(tab, ".below .followed .reach"))
@@ -95,7 +98,7 @@ fn follow_urgent(tab: BrowserTab, by_key: Bool) {
 test "R or its button follows the fresh order with the least left, even in a pause" {
   by_key = each(true, false)
   tab = start_watch(5)
-  wait(20.25s)
+  wait(20.25s)  // The first order is standing, and the second has just set out.
   expect tab.texts(css(".order text")) == ["2.3 s", "3.0 s"]
   tab.press("p")
   follow_urgent(tab, by_key)
@@ -111,7 +114,7 @@ test "R or its button follows the fresh order with the least left, even in a pau
 
 test "with no fresh order on the way, R changes nothing" {
   tab = start_watch(7)
-  wait(8s)
+  wait(8s)  // The first order has yet to set out.
   tab.press("n")
   before = tab.texts(css(".caption"))
   tab.press("r")

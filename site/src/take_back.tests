@@ -1,13 +1,14 @@
 import test_tabs { BrowserTab, css, open_tab, role, wait }
-import ./helpers { shift_at, start_watch, states }
+import ./helpers { one_tick, shift_at, start_watch, states }
+import ./moments
 
 with test_tabs
 
 const button = "Take back the latest drop"
 
-// Drops the boat of lemons that's crossing Solena's west pool at 9 s.
+// Drops the boat of lemons that's crossing Solena's west pool.
 fn drop_the_lemons() -> BrowserTab {
-  tab = shift_at(:market_day, 9s)
+  tab = shift_at(:market_day, moments.lemons_in_west_pool)
   expect tab.is_disabled(button)
   tab.press("1")
   expect follows_lemons_in(tab, "Anelos")
@@ -66,7 +67,7 @@ test "exactly 3 s is in time" {
 
 test "a twentieth of a second more is too late" {
   tab = drop_the_lemons()
-  wait(3.05s)
+  wait(3s + one_tick)
   expect_nothing_to_take_back(tab)
   expect follows_lemons_in(tab, "Anelos")
 }
@@ -91,7 +92,7 @@ test "a pause, a tap on a bridge and a refused drop all leave the chance" {
 }
 
 test "only the latest of two drops is taken back" {
-  tab = shift_at(:market_day, 10s)
+  tab = shift_at(:market_day, moments.pearls_in_two_pools - 2s)  // The lemons are in the west pool.
   tab.press("1")
   wait(2s)
   tab.press("c")
@@ -123,10 +124,10 @@ test "a drop can be taken back however it was made" {
 test "a rush order comes back with just what it has left, and its waiting stays where it stood" {
   tab = start_watch(7, frame_rate: 20)
   tab.click("Crown Bridge above")
-  wait(13.25s)
+  wait(moments.first_order_in_round_pool)
   tab.press("2")
   expect tab.is_visible(role(:img, "A rush order below, with 3.0 s left"))
-  wait(1.35s)
+  wait(1.35s)  // It has sailed up to Crown Bridge in Anelos, and stood there for 1 s.
   totals = tab.texts(css(".total strong"))
   tab.press("u")
   expect tab.is_visible(role(:img, "A rush order above, with 2.0 s left"))
@@ -135,7 +136,7 @@ test "a rush order comes back with just what it has left, and its waiting stays 
 
 test "a boat isn't taken back from under a bridge, but is once it's clear" {
   set_time_limit(2m)
-  tab = shift_at(:market_day, 12s)
+  tab = shift_at(:market_day, moments.pearls_in_two_pools)
   tab.press("x")
   wait(1s)
   expect tab.count(css(".above .followed.crossing .pearls")) == 1
@@ -147,9 +148,9 @@ test "a boat isn't taken back from under a bridge, but is once it's clear" {
 }
 
 test "a boat that's home stays home" {
-  tab = shift_at(:market_day, 12s)
+  tab = shift_at(:market_day, moments.pearls_in_two_pools)
   tab.press("x")
-  wait(2.4s)
+  wait(2.4s)  // It's a tick from the clock tower.
   expect not tab.is_disabled(button) and tab.texts(css(".progress dd"))[1] == "1 of 56"
   wait(100ms)
   expect_nothing_to_take_back(tab)
@@ -164,14 +165,14 @@ test "starting over, or starting again from the menu, forgets the drop" {
   for step in each<List<Text>>(["Start over"], ["All shifts", "Market Day"]) { tab.click(step) }
 
   expect tab.is_disabled(button)
-  wait(10.5s)
+  wait(moments.lemons_in_west_pool + 1.5s)  // The old drop would still be in time.
   expect_nothing_to_take_back(tab)
 }
 
 test "behind the menu, U doesn't take back a drop" {
   tab = open_tab("/")
   tab.set_frame_rate(20)
-  while tab.count(css(".above .droppable")) == 0 { wait(50ms) }
+  while tab.count(css(".above .droppable")) == 0 { wait(one_tick) }
 
   tab.click(css(".above .pool.ready"))
   expect tab.count(css(".below .followed")) == 1

@@ -3,6 +3,7 @@ import test_tabs { BoundingBox, BrowserTab, css, wait }
 import ./helpers {
   Lockstep, board, click_at, middle_in_picture, one_tick, shift_at, start, start_watch, states,
 }
+import ./moments
 import ./keyboard
 import ./picture/layout { Point }
 import ./picture/pose { nearest_to, pose_of }
@@ -16,21 +17,26 @@ with test_tabs
 const solena = "Solena's boats"
 const anelos = "Anelos's boats"
 
+// A swing takes 0.8 s, so it ends during a click that starts this far into it.
+const end_of_a_swing = 700ms
+
 fn levers(tab: BrowserTab) -> List<Text> { tab.texts(css(".lets")) }
 
 test "a click on a pool drops its boat, though that sails under the pointer during it" {
   set_time_limit(2m)
   middle = layout.center(Pool.west.middle)
-  (time, point) = each((9.15s, middle), (9.2s, middle), (9.5s, Point { x: 316.0, y: 407.0 }))
-  tab = shift_at(:market_day, time)
+  further_on = Point { x: 316.0, y: 407.0 }
+
+  // Each click starts just as the boat comes to that point.
+  (delay, point) = each((150ms, middle), (200ms, middle), (500ms, further_on))
+  tab = shift_at(:market_day, moments.lemons_in_west_pool + delay)
   click_at(tab, point, held: 100ms)
   expect tab.texts(css(".caption")) == ["A boat of lemons in Anelos, bound for the glasshouse."]
 }
 
 test "a click at the last moment of a boat's ring drops it" {
   set_time_limit(2m)
-  tab = shift_at(:market_day, 10.3s)
-  wait(50ms)
+  tab = shift_at(:market_day, moments.lemons_last_ring)
   expect tab.count(css(".above .droppable")) == 1
   tab.hover(each(css(".above .droppable ~ g .hull"), "Drop a boat from the West pool above"))
   tab.pointer_down()
@@ -44,12 +50,12 @@ test "a click on a lever's word counts, though the word changes during it" {
   set_time_limit(2m)
   tab = start()
   tab.press("e")
-  wait(700ms)
+  wait(end_of_a_swing)
   tab.hover(css(".lets", text: "Changing"))
   tab.pointer_down()
   wait(100ms)
   tab.pointer_up()
-  wait(2.2s)
+  wait(2.2s)  // That's ample time to swing back.
   expect levers(tab)[2] == anelos
 }
 
@@ -60,7 +66,7 @@ test "a click on any part of a bridge counts, though a swing either way ends dur
   for x in [-40.0, -20.0, 0.0, 40.0] {
     for y in [-23.0, 0.0, 27.0] {
       tab.press(keyboard.bridge_key(bridge))
-      wait(700ms)
+      wait(end_of_a_swing)
       click_at(tab, layout.center(bridge.tile) + Point { x, y }, held: 150ms)
       expect states(tab, bridge.title) == ["swinging", "swinging"]
       tab.press("p")
@@ -167,7 +173,7 @@ test "a thumb's tap counts, though the other one slides about meanwhile" {
 
 test "Drop takes the boat that was followed when it was pressed, whatever the other thumb follows" {
   set_time_limit(2m)
-  tab = shift_at(:market_day, 9s)
+  tab = shift_at(:market_day, moments.lemons_in_west_pool)
   tab.resize(390, 800)
   for key in ["1", "u"] { tab.press(key) }
 
@@ -200,7 +206,7 @@ test "on a phone, a finger on a boat that's waiting at a bridge isn't drawn to t
   tab = start()
   tab.set_frame_rate(4)
   tab.resize(390, 800)
-  wait(19s)
+  wait(moments.three_queues)
   tab.tap(css(".below .boat.waiting:not(:has(.droppable))"))
   expect tab.has_text(css(".caption"), "A boat of") and tab.count(css(".asked")) == 0
 }
@@ -235,7 +241,7 @@ test "Enter that's held on any kind of control counts once" {
   tab = start()
   tab.set_frame_rate(4)
   tab.click("Eel Bridge above")
-  wait(28s)  // Two boats are now in the west pool.
+  wait(moments.two_boats_held_in_west_pool)
 
   tab.focus(
     each(
@@ -307,7 +313,7 @@ test "any tap acts once on what it pressed, however long it's held and whichever
   set_time_limit(5m)
   var rng = random.new(each(1, 2)), both = Lockstep(:shift(:spring_tide), 20)
   tab = both.tab
-  both.run(5s)
+  both.run(5s)  // The first boats have reached the pools.
   for _ in 0..30 {
     if rng.below(3) == 0 {
       click = draw_tap(tab, edit rng, both.model)
@@ -350,7 +356,7 @@ test "any tap acts once on what it pressed, however long it's held and whichever
 
 test "a click on a waiting boat's bow drops it, and one on the deck beyond swings the bridge" {
   set_time_limit(2m)
-  tab = shift_at(:spring_tide, 40s, frame_rate: 4)
+  tab = shift_at(:spring_tide, moments.tulips_held_in_round_pool, frame_rate: 4)
   y = each(287.0, 293.0, 324.0)
   click_at(tab, Point { x: 533.0, y }, held: 100ms)
   if y == 324.0 {

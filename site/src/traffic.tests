@@ -1,16 +1,17 @@
 // The times and places here are worked out by hand from the first shift's timetable.
 import test_tabs { css, role, wait }
 import ./helpers { Lockstep, click_at, start, states }
+import ./moments
 import ./words
 
 with test_tabs
 
 test "a badge counts those who stand at each bridge, in their own city" {
   tab = start()
-  wait(9s)
+  wait(9s)  // The first cart has yet to reach Eel Bridge.
   expect tab.count(css(".queue")) == 0
 
-  wait(10s)
+  wait(moments.three_queues - 9s)
   expect tab.texts(css(".queue text")) == ["2", "1", "1"]
   expect tab.is_visible(role(:img, "1 waiting at Glass Bridge below"))
   expect tab.attribute(role(:img, "2 waiting at Eel Bridge above"), "transform")
@@ -26,32 +27,32 @@ test "a badge counts those who stand at each bridge, in their own city" {
 
 test "a cart is drawn with its cargo, on the right of the street and short of the raised bridge" {
   tab = start()
-  wait(10s)
+  wait(10s)  // The first cart has just stopped at Eel Bridge.
   expect tab.attribute(css(".above .cart.waiting"), "transform") == "translate(352.0 316.0)"
   expect tab.count(css(".above .cart.waiting .tulips")) == 1
 }
 
 test "a bridge that's tapped with a barge under it stays up until the barge is through" {
   tab = start()
-  wait(6s)
+  wait(moments.tulips_under_eel)
   tab.click("Eel Bridge below")
   wait(1s)
   expect states(tab, "Eel") == ["clearing", "clearing"]
-  wait(1.5s)
+  wait(1.5s)  // The barge is through, and the pair has swung.
   expect states(tab, "Eel") == ["open to carts", "open to boats"]
 }
 
 test "only a long queue's badge turns red" {
   tab = start()
   tab.set_frame_rate(5)
-  wait(40s)
+  wait(40s)  // There are four queues, and just one has more than three in it.
   expect tab.texts(css(".queue.long text")) == ["5"] and tab.count(css(".queue")) == 4
 }
 
 test "in a crowd, a tap goes to the traveler that it's nearest to" {
   set_time_limit(3m)
   var both = Lockstep(:shift(:spring_tide), 4), taps = 0
-  both.run(50s)
+  both.run(moments.spring_tide_jam)
   (tab, everyone) = (both.tab, both.model.town.travelers)
   tab.press("p")
 

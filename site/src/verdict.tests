@@ -1,5 +1,6 @@
 import test_tabs { becomes_true, css, wait }
 import ./helpers { neglected, start, start_watch, win_first_light }
+import ./moments
 import ./rules/game { Game }
 import ./rules/map { Mode }
 
@@ -22,7 +23,7 @@ test "the bell ends a neglected shift, and the result compares the cities" {
   set_time_limit(2m)
   tab = start()
   tab.set_frame_rate(5)
-  wait(90.5s)
+  wait(moments.first_light_bell + 500ms)
   expect not tab.is_visible("Try again")
   wait(1s)
 
@@ -56,7 +57,7 @@ test "getting everyone home wins a star, and leads to the next shift" {
 test "a neglected watch ends at its third spoiled order, and in the same way at a second try" {
   set_time_limit(2m)
   tab = start_watch(7)
-  wait(37.5s)
+  wait(moments.watch_7_result)
   expect tab.texts(css(".verdict hgroup p"))
     == ["Long Watch 7", "Score 0 with 3 spoiled", "A third rush order spoiled."]
   expect tab.count(css(".stars")) == 0
@@ -64,7 +65,7 @@ test "a neglected watch ends at its third spoiled order, and in the same way at 
 
   tab.click("Try again")
   expect tab.texts(css(".counts dd")) == ["0", "0 of 3", "0 of 12", "0 of 12"]
-  wait(37.5s)
+  wait(moments.watch_7_result)
   expect tab.texts(css(".verdict")) == result
 
   tab.click("Watch 8")
@@ -75,7 +76,7 @@ test "a watch that ends in a jam names the city, and compares the two as a shift
   set_time_limit(2m)
   outcome = neglected(:watch(1)).outcome()
   tab = start_watch(1)
-  wait(64s)
+  wait(moments.watch_1_result)
   (above, below) = (outcome.above, outcome.below)
   expect tab.texts(css(".verdict hgroup > *")) == [
     "Long Watch 1",
