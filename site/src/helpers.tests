@@ -94,6 +94,30 @@ pub fn click_at(tab: BrowserTab, point: Point, held: Duration = 0s) {
   tab.pointer_up()
 }
 
+// Presses a button 15 px from its left edge, by the mouse or a finger, which may slide to the right
+// before it's let go.
+pub fn tap_button(
+  tab: BrowserTab,
+  label: Str,
+  is_mouse: Bool,
+  held: Duration = 0s,
+  slide: F64 = 0.0,
+) {
+  (x, y) = (15.0, 15.0)
+  if is_mouse {
+    tab.point_at(label, x, y)
+    tab.pointer_down()
+    wait(held)
+    if slide > 0.0 { tab.point_at(label, x + slide, y) }
+    tab.pointer_up()
+  } else {
+    tab.finger_down(label, x, y)
+    wait(held)
+    if slide > 0.0 { tab.finger_move(label, x + slide, y) }
+    tab.finger_up()
+  }
+}
+
 // Turns a box in the window into one in the whole picture.
 pub fn in_picture(tab: BrowserTab, box: BoundingBox) -> BoundingBox {
   whole = tab.bounding_box(board)

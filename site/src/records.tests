@@ -101,3 +101,19 @@ test "a watch that's abandoned, or that scores 0, sets no record" with test_tabs
   tab.reload()
   expect tab.is_visible("Choose a shift") and tab.count(css(".best-watch")) == 0
 }
+
+test "if storage is full, the page says that it couldn't save, and keeps the records that it had"
+    with test_tabs {
+  set_time_limit(2m)
+  tab = open_tab("/")
+  tab.set_frame_rate(4)
+  tab.store(:local, "records", `{"seconds":{"first_light":13}}`)
+  tab.set_storage_full(true)
+  tab.click("Start the watch")
+  wait(moments.watch_1_result)
+  tab.click("All shifts")
+  expect tab.is_visible("Your changes couldn't be saved on this device.")
+
+  tab.reload()
+  expect tab.count(css(".best-watch")) == 0 and tab.texts(css(".best")) == ["Best 13 s", "", "", ""]
+}

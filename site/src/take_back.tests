@@ -1,5 +1,5 @@
 import test_tabs { BrowserTab, css, open_tab, role, wait }
-import ./helpers { one_tick, shift_at, start_watch, states }
+import ./helpers { one_tick, shift_at, start_watch, states, tap_button }
 import ./moments
 
 with test_tabs
@@ -167,6 +167,31 @@ test "starting over, or starting again from the menu, forgets the drop" {
   expect tab.is_disabled(button)
   wait(moments.lemons_in_west_pool + 1.5s)  // The old drop would still be in time.
   expect_nothing_to_take_back(tab)
+}
+
+test "a drop can't be taken back after the bell, though its 3 s haven't run out" {
+  set_time_limit(2m)
+  tab = shift_at(:first_light, 0s, frame_rate: 4)
+  tab.press("a")
+  wait(moments.first_light_bell - 2.5s)
+  tab.press("1")
+  wait(2s)
+  caption = "A boat of tulips in Anelos, bound for the windmill."
+  expect tab.is_enabled(button) and tab.texts(css(".caption")) == [caption]
+
+  wait(750ms)  // The bell has rung, and the result has yet to open.
+  expect tab.texts(css(".progress dd"))[0] == "0:00" and tab.count(css(".verdict")) == 0
+  expect_nothing_to_take_back(tab)
+  expect tab.count(css(".splash")) == 0 and tab.texts(css(".caption")) == [caption]
+}
+
+test "Take back that's held past the 3 s is in time for a mouse, and too late for a finger" {
+  set_time_limit(2m)
+  tab = drop_the_lemons()
+  wait(2.9s)
+  is_mouse = each(true, false)
+  tap_button(tab, button, is_mouse, held: 200ms)
+  expect follows_lemons_in(tab, if is_mouse { "Solena" } else { "Anelos" })
 }
 
 test "behind the menu, U doesn't take back a drop" {

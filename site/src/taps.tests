@@ -2,6 +2,7 @@ import random
 import test_tabs { BoundingBox, BrowserTab, css, wait }
 import ./helpers {
   Lockstep, board, click_at, middle_in_picture, one_tick, shift_at, start, start_watch, states,
+  tap_button,
 }
 import ./moments
 import ./keyboard
@@ -44,6 +45,17 @@ test "a click at the last moment of a boat's ring drops it" {
   tab.pointer_up()
   expect tab.texts(css(".caption")) == ["A boat of lemons in Anelos, bound for the glasshouse."]
   expect tab.count(css(".followed .droppable")) == 0
+}
+
+test "a finger drops a boat that still has its ring as it lifts, and otherwise only follows it" {
+  set_time_limit(2m)
+  (held, city, splashes) = each((100ms, "Anelos", 4), (300ms, "Solena", 0))
+  tab = shift_at(:market_day, moments.lemons_last_ring - 150ms)
+  tab.finger_down(board, 338.0, 407.0)
+  wait(held)
+  tab.finger_up()
+  expect tab.texts(css(".caption")) == ["A boat of lemons in {city}, bound for the glasshouse."]
+  expect tab.count(css(".splash")) == splashes
 }
 
 test "a click on a lever's word counts, though the word changes during it" {
@@ -156,6 +168,15 @@ test "a mouse that's dragged off a bridge or a lever before it's let go swings n
   tab.point_at(board, 550.0, 180.0)
   tab.pointer_up()
   expect tab.count(css(".asked")) == 0
+}
+
+test "a mouse can move anywhere within a lever before it's let go, and a finger only a little" {
+  set_time_limit(2m)
+  (is_mouse, slide, word) = each((true, 60.0, anelos), (false, 10.0, anelos), (false, 60.0, solena))
+  tab = start()
+  tap_button(tab, "Swing Mill Bridge", is_mouse, slide: slide)
+  wait(1s)
+  expect levers(tab)[0] == word
 }
 
 test "a thumb's tap counts, though the other one slides about meanwhile" {

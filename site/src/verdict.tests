@@ -1,5 +1,5 @@
-import test_tabs { becomes_true, css, wait }
-import ./helpers { neglected, start, start_watch, win_first_light }
+import test_tabs { becomes_true, css, open_tab, wait }
+import ./helpers { neglected, shift_at, start, start_watch, win_first_light }
 import ./moments
 import ./rules/game { Game }
 import ./rules/map { Mode }
@@ -54,6 +54,25 @@ test "getting everyone home wins a star, and leads to the next shift" {
   expect tab.texts(css(".progress dd")) == ["1:58", "0 of 56"]
 }
 
+test "a win in the last shift offers no next one, and Try again has the focus" {
+  set_time_limit(3m)
+  tab = shift_at(:lantern_feast, 0s, frame_rate: 4)
+  for key in ["e", "s", "d"] { tab.press(key) }
+
+  wait(5s)
+  while tab.is_enabled("Swing Mill Bridge") {
+    for key in ["q", "w", "e", "a", "s", "d"] { tab.press(key) }
+
+    wait(5s)
+  }
+
+  wait(1s)
+  expect tab.texts(css(".verdict .total strong")) == ["261 s", "298 s"]
+  expect tab.count(css(".verdict .won")) == 2
+  expect tab.texts(css(".verdict footer button")) == ["All shifts", "Try again"]
+  expect tab.is_focused("Try again")
+}
+
 test "a neglected watch ends at its third spoiled order, and in the same way at a second try" {
   set_time_limit(2m)
   tab = start_watch(7)
@@ -86,6 +105,28 @@ test "a watch that ends in a jam names the city, and compares the two as a shift
   ]
   expect tab.texts(css(".verdict .total strong")) == ["{above} s", "{below} s"]
   expect tab.texts(css(".verdict tbody tr > :last-child")) == ["9", "12"]
+}
+
+test "two orders that spoil in a watch's last moment both count, and its number is shown plainly" {
+  set_time_limit(2m)
+  tab = open_tab("/")
+  tab.set_frame_rate(4)
+  tab.type("Watch number", " 0197 ")
+  tab.click("Start the watch")
+  wait(65s)  // It's a tick from its end.
+  expect tab.texts(css(".counts dd"))[1] == "2 of 3"
+
+  wait(1.5s)
+  expect tab.texts(css(".verdict hgroup > *")) == [
+    "Long Watch 197",
+    "Score 2 with 4 spoiled",
+    "Anelos waited 13 s longer than Solena",
+    "A third rush order spoiled.",
+  ]
+
+  tab.click("All shifts")
+  expect tab.value("Watch number") == "197"
+  expect tab.texts(css(".best-watch")) == ["Best score 2, in watch 197"]
 }
 
 test "watch 1 comes after watch 9999" {
