@@ -35,7 +35,7 @@ view Page() {
   </main>
 }
 
-// On a phone the shifts are listed below the board, which may have been scrolled out of sight.
+// On a phone the menu is below the board, which may have been scrolled out of sight.
 task show_board {
   run while play.phase == :playing
 

@@ -6,7 +6,7 @@ import ./rules/duty { Duty }
 import ./rules/game { Game }
 import ./rules/keeper
 import ./rules/map { Bridge, City, Pool }
-import ./rules/shift { ticks_per_second }
+import ./rules/timing { ticks_per_second }
 import ./rules/watch { WatchNumber }
 
 const tick_ms = 1000.0 / F64(ticks_per_second)
@@ -14,7 +14,8 @@ const tick_ms = 1000.0 / F64(ticks_per_second)
 // A hidden tab gets no frames, so a long gap counts as a short one.
 const longest_frame_ms = 250.0
 
-// While a shift is being chosen, the game plays itself, and a newcomer can join in to try things.
+// While a shift or a watch is being chosen, a game plays itself, and a newcomer can join in to try
+// things.
 pub type Phase = choosing | playing | paused | finished
 
 pub var phase = Phase.choosing
@@ -55,13 +56,13 @@ fn tick() {
     keeper.play_tick(edit @current)
     if @current.is_over() { begin(Game(@current.duty), :choosing) }
   } else if @phase == :playing {
-    tick_shift()
+    tick_players_game()
   }
 }
 
-fn tick_shift() {
-  // In a shift, the clock makes no move for the player. The exception is for @current's first
-  // value.
+fn tick_players_game() {
+  // In a shift or a watch, the clock makes no move for the player. The exception is for @current's
+  // first value.
   claim never uses Game.tap except [demonstration]
   claim never uses Game.drop_boat except [demonstration]
   claim never uses Game.take_back

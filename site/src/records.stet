@@ -1,7 +1,7 @@
 // The player's best results, which the browser keeps.
 import storage
 import ./rules/best { BestWatch, Records }
-import ./rules/game { Outcome }
+import ./rules/outcome { Outcome }
 import ./rules/shift { Shift }
 import ./rules/watch { WatchNumber }
 

@@ -2,7 +2,7 @@
 import ./picture/layout { Point }
 import ./picture/pose { pose_of, pulled_over }
 import ./play
-import ./rules/shift { ticks_per_second }
+import ./rules/timing { ticks_per_second }
 import ./rules/traveler { Traveler }
 import ./words
 

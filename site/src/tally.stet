@@ -1,7 +1,7 @@
 // The two cities' waiting, side by side.
 import ./rules/game { Game }
 import ./rules/map { City }
-import ./rules/shift { ticks_per_second }
+import ./rules/timing { ticks_per_second }
 
 // The chart is drawn for at least this long a queue, so that one cart doesn't look like a jam.
 const least_scale = 6

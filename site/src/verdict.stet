@@ -12,7 +12,7 @@ import ./tally { Tally }
 import ./words
 
 pub view Verdict() {
-  // The player may still be tapping as the shift ends, and mustn't press a button here by accident.
+  // The player may still be tapping as the game ends, and mustn't press a button here by accident.
   var is_due = false
   task let_hands_stop {
     await sleep(900ms)

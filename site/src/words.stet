@@ -1,7 +1,10 @@
 // What the page says about the game.
-import ./rules/game { Ending, Game, Outcome }
+import ./rules/arrival { Arrival }
+import ./rules/game { Ending, Game }
 import ./rules/map { Bridge, City }
-import ./rules/shift { Arrival, Shift, ticks_per_second }
+import ./rules/outcome { Outcome }
+import ./rules/shift { Shift }
+import ./rules/timing { ticks_per_second }
 import ./rules/town { Town }
 import ./rules/traveler { Traveler }
 import ./rules/watch { waiting_limit }

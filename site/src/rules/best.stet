@@ -1,6 +1,6 @@
 // The player's best result in each shift, and best watch.
 import json { Json }
-import ./game { Outcome }
+import ./outcome { Outcome }
 import ./shift { Shift }
 import ./watch { WatchNumber }
 

@@ -1,5 +1,6 @@
 // What can be played: one of the shifts, or the Long Watch.
-import ./shift { Arrival, Shift }
+import ./arrival { Arrival }
+import ./shift { Shift }
 import ./watch { WatchNumber }
 
 pub type Duty = shift(Shift) | watch(WatchNumber)

@@ -1,12 +1,18 @@
 // One shift or watch, from the first arrival to the result.
+import ./arrival { Arrival }
 import ./duty { Duty }
 import ./ledger { Ledger }
 import ./map { Bridge, City, Mode }
 import ./orders { Orders, Status, keeps_time }
-import ./shift { Arrival, Shift, raised_at_start, ticks_per_second }
+import ./outcome { Outcome }
+import ./shift { Shift }
+import ./timing { ticks_per_second }
 import ./town { Town, empty_pairs_swing, only_asks, only_brings_back, only_drops }
 import ./traveler { goes_on }
 import ./watch { spoiled_limit, waiting_limit }
+
+// Every game starts with these raised above, which leaves neither city a clear way across.
+const raised_at_start: List<Bridge> = [:mill, :eel, :clock]
 
 // How long beforehand a rush order is announced.
 const notice_ticks = 5 * ticks_per_second
@@ -306,9 +312,6 @@ spec fn has_only_admitted(before: Game, after: Game) -> Bool {
     }
 }
 
-// How a shift or a watch went. `above` and `below` are the seconds that each city waited.
-pub data Outcome { above: Int, below: Int, stranded: Int }
-
 spec fn Game.ticks_waited(self, city: City) -> Int {
   @ledger(city).ticks(:cart) + @ledger(city).ticks(:boat)
 }
@@ -329,18 +332,6 @@ pub fn Game.outcome(self) -> Outcome {
   }
 }
 
-// A keeper is judged by the city that waited longer, so neither can be given up for the other.
-pub fn Outcome.longer_wait(self) -> Int { max(@above, @below) }
-
-pub fn Outcome.stars(self, shift: Shift) -> Int {
-  claim 0 <= result <= 3 and (result == 0) == (@stranded > 0)
-  claim (result >= 2) == (result > 0 and @above <= shift.good and @below <= shift.good)
-  claim (result == 3) == (result > 0 and @above <= shift.perfect and @below <= shift.perfect)
-
-  if @stranded > 0 { return 0 }
-  if @longer_wait() <= shift.perfect { 3 } else if @longer_wait() <= shift.good { 2 } else { 1 }
-}
-
 // The most stars that can still be won, which is what it would earn if nobody waited any more.
 pub fn Game.stars_in_reach(self, shift: Shift) -> Int {
   claim if @is_over() { result == @outcome().stars(shift) }
@@ -352,11 +343,4 @@ pub fn Game.stars_in_reach(self, shift: Shift) -> Int {
 
   so_far = @outcome()
   Outcome { ..so_far, stranded: if @is_over() { so_far.stranded } else { 0 } }.stars(shift)
-}
-
-// It never pays to hold one city up in order to even the score.
-pub proof fn waiting_never_earns_a_star(shift: Shift, better: Outcome, worse: Outcome) {
-  require better.above <= worse.above and better.below <= worse.below
-  require better.stranded <= worse.stranded
-  claim better.stars(shift) >= worse.stars(shift)
 }

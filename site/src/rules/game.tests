@@ -80,14 +80,6 @@ test "a keeper who does nothing strands people at the bell, and gets no star" {
   expect game.outcome().stranded > 0 and game.outcome().stars(:first_light) == 0
 }
 
-test "stars go by the city that waited longer" (shift: Shift) {
-  expect Outcome { above: shift.perfect, below: shift.perfect, stranded: 0 }.stars(shift) == 3
-  expect Outcome { above: 0, below: shift.perfect + 1, stranded: 0 }.stars(shift) == 2
-  expect Outcome { above: shift.good, below: 0, stranded: 0 }.stars(shift) == 2
-  expect Outcome { above: shift.good + 1, below: 0, stranded: 0 }.stars(shift) == 1
-  expect Outcome { above: 0, below: 0, stranded: 1 }.stars(shift) == 0
-}
-
 test "a watch starts as a shift does, with its own traffic and its own bell" {
   game = Game(:watch(7))
   expect game.arrivals == watch.timetable(7) and game.seconds_left() == 345

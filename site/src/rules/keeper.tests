@@ -1,5 +1,6 @@
-import ./game { Outcome }
-import ./shift { Arrival, Shift, timetable }
+import ./arrival { Arrival }
+import ./outcome { Outcome }
+import ./shift { Shift, timetable }
 import ./traveler { Errand, pace }
 import ./watch { WatchNumber }
 

@@ -1,6 +1,6 @@
 // The record of how long each city has waited.
 import ./map { City, Mode }
-import ./shift { ticks_per_second }
+import ./timing { ticks_per_second }
 import ./traveler { Traveler }
 
 // One city's waiting, in ticks, added up over everyone who stood still there.

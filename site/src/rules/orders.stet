@@ -1,5 +1,6 @@
 // Which travelers carry rush orders, and what has become of each.
-import ./shift { Arrival, ticks_per_second }
+import ./arrival { Arrival }
+import ./timing { ticks_per_second }
 import ./town { Town }
 
 // An order stays fresh through this much waiting in all.

@@ -1,8 +1,8 @@
 import random
+import ./arrival { draw_errand }
 import ./game { Game }
 import ./map { City, Place }
 import ./pair
-import ./shift { draw_errand }
 import ./town { Town }
 import ./traveler { Cargo }
 

@@ -1,14 +1,9 @@
 // The shifts that can be played, and the traffic in each. A shift's traffic is the same every time,
 // so that one try can be compared with another.
 import random
-import ./map { Bridge, City, Mode, Place }
-import ./route { Route }
-import ./traveler { Cargo, Errand }
-
-pub const ticks_per_second = 20
-
-// The time between the end of the traffic and the closing bell.
-pub const grace_seconds = 45
+import ./arrival { Arrival, draw_errand }
+import ./map { City, Mode }
+import ./timing { grace_seconds, ticks_per_second }
 
 // Traffic arrives for `seconds`. `good` and `perfect` are the most seconds that either city may
 // wait, for two stars and for three.
@@ -28,11 +23,6 @@ pub table summary(shift: Shift) -> Str {
 
 pub fn Shift.closing_tick(self) -> Int { (@seconds + grace_seconds) * ticks_per_second }
 pub fn Shift.next(self) -> Shift? { Shift.all.get(Int(self) + 1) }
-
-// Every shift starts with these raised above, which leaves neither city a clear way across.
-pub const raised_at_start: List<Bridge> = [:mill, :eel, :clock]
-
-pub data Arrival { tick: Int, city: City, errand: Errand, is_rush: Bool = false }
 
 // So many travelers of one kind, spread evenly between two times in seconds.
 data Wave { city: City, mode: Mode, count: Int, from: Int, until: Int }
@@ -86,25 +76,4 @@ pub fn timetable(shift: Shift) -> List<Arrival> {
   }
 
   arrivals.sorted_by(arrival => arrival.tick)
-}
-
-pub fn draw_errand(edit rng: random.Rng, city: City, mode: Mode) -> Errand {
-  wares: [Cargo; 3] = if city == :above {
-    [:lemons, :tulips, :timber]
-  } else {
-    [:pearls, :lanterns, :ink]
-  }
-
-  places = Place.all.filter(place => place.mode == mode)
-  loop {
-    ends = rng.sample(places, 2)
-    if needs_a_bridge(ends[0], ends[1]) {
-      return Errand { cargo: wares[rng.below(3)], origin: ends[0], destination: ends[1] }
-    }
-  }
-}
-
-// A cart that stays on its own island, or a boat that stays in the harbor, is no work for a keeper.
-fn needs_a_bridge(origin: Place, destination: Place) -> Bool {
-  Route(origin.mode, origin.tile, destination.tile, Bridge.all).steps_to_barrier() is not none
 }

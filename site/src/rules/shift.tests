@@ -18,4 +18,3 @@ test "the two cities have different traffic" {
 expect count_of(:market_day, :above, :cart) == 30
 expect Shift.first_light.next() == :market_day
 expect Shift.lantern_feast.next() is none
-expect needs_a_bridge(:orchards, :market) and not needs_a_bridge(:orchards, :west_quay)

@@ -1,7 +1,8 @@
 // The Long Watch, and the traffic that each of its numbers gives.
 import random
+import ./arrival { Arrival, draw_errand }
 import ./map { City, Mode }
-import ./shift { Arrival, draw_errand, grace_seconds, ticks_per_second }
+import ./timing { grace_seconds, ticks_per_second }
 
 pub const last_number = 9999
 

@@ -1,0 +1,1 @@
+expect needs_a_bridge(:orchards, :market) and not needs_a_bridge(:orchards, :west_quay)
