@@ -8,9 +8,9 @@ import ./rules/keeper
 import ./taps
 import ./verdict { Verdict }
 
-// Every tap and drop goes through the player's two functions, or else is the automatic keeper's.
-claim never uses Game.tap except [play.tap, keeper.play_tick]
-claim never uses Game.drop_boat except [play.tap_traveler, keeper.play_tick]
+// Every swing that's asked for, and every drop, is the player's or else the automatic keeper's.
+claim never uses Game.ask_to_swing except [play.ask_to_swing, keeper.play_tick]
+claim never uses Game.drop_boat except [play.follow_and_drop, keeper.play_tick]
 
 // The automatic keeper takes nothing back.
 claim never uses Game.take_back except [play.take_back]

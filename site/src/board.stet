@@ -58,7 +58,7 @@ view BridgeButton(bridge: Bridge, city: City) {
     tabindex="-1"
     on.pointerdown={press_bridge(event, bridge)}
     on.click={taps.click(event, :swing(bridge))}
-    on.keydown.enter={if not event.repeat { play.tap(bridge) }}
+    on.keydown.enter={if not event.repeat { play.ask_to_swing(bridge) }}
   >
     <rect class="target" x="-52" y="-36" width="104" height="72" rx="22"/>
     <Drawbridge linked={@linked} city={city}/>

@@ -24,7 +24,7 @@ test "a tap on a bridge, or on its reflection, swings both" {
   expect states(tab, "Glass") == ["open to carts", "open to boats"]
 }
 
-test "a second tap takes the first one back" {
+test "a second tap calls the swing off" {
   tab = start()
   tab.click("Salt Bridge above")
   wait(400ms)  // That's half of a swing.

@@ -54,9 +54,9 @@ pub fn Lockstep.run(edit self, time: Duration) {
   for _ in 0..time.ms() / one_tick.ms() { @model.tick() }
 }
 
-pub fn Lockstep.swing(edit self, bridge: Bridge) {
+pub fn Lockstep.ask_to_swing(edit self, bridge: Bridge) {
   @tab.press(keyboard.bridge_key(bridge))
-  @model.tap(bridge)
+  @model.ask_to_swing(bridge)
 }
 
 // How a game ends if no move is made in it.

@@ -1,6 +1,6 @@
 // The keys, which are laid out like the upper city's bridges.
 import widgets/shortcuts { Command }
-import ./play { Direction, Order }
+import ./play { Direction, Request }
 import ./rules/map { Bridge, City, Pool }
 
 pub table bridge_key(bridge: Bridge) -> Str {
@@ -32,25 +32,29 @@ pub const urgent_key = "r"
 
 var listener = shortcuts.Listener()
 
-fn commands() -> List<Command<Order>> {
-  var all: List<Command<Order>> = [
-    Command { id: Order.pause, label: "Pause", keys: "p" },
-    Command { id: Order.drop_followed, label: "Drop", keys: drop_key },
-    Command { id: Order.take_back, label: "Take back", keys: take_back_key },
-    Command { id: Order.follow_urgent, label: "Rush", keys: urgent_key },
+fn commands() -> List<Command<Request>> {
+  var all: List<Command<Request>> = [
+    Command { id: Request.pause, label: "Pause", keys: "p" },
+    Command { id: Request.drop_followed, label: "Drop", keys: drop_key },
+    Command { id: Request.take_back, label: "Take back", keys: take_back_key },
+    Command { id: Request.follow_urgent, label: "Rush", keys: urgent_key },
   ]
   for direction in Direction.all {
-    all.push(Command { id: Order.follow(direction), label: "Follow", keys: follow_key(direction) })
+    all.push(Command {
+      id: Request.follow_another(direction),
+      label: "Follow",
+      keys: follow_key(direction),
+    })
   }
 
   for bridge in Bridge.all {
-    all.push(Command { id: Order.swing(bridge), label: bridge.title, keys: bridge_key(bridge) })
+    all.push(Command { id: Request.swing(bridge), label: bridge.title, keys: bridge_key(bridge) })
   }
 
   for pool in Pool.all {
     for city in City.all {
       all.push(Command {
-        id: Order.drop_from(pool, city),
+        id: Request.drop_from(pool, city),
         label: pool.title,
         keys: pool_key(pool, city),
       })
@@ -63,5 +67,5 @@ fn commands() -> List<Command<Order>> {
 pub fn press(event: KeyEvent) {
   // A key that's held would otherwise keep changing its mind.
   if event.repeat { return }
-  if @listener.press(event, commands()) is some(order) { play.obey(order) }
+  if @listener.press(event, commands()) is some(request) { play.obey(request) }
 }

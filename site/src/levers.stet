@@ -2,7 +2,7 @@
 import icons { Icon }
 import widgets/shortcuts { KeyCaps }
 import ./keyboard
-import ./play { Direction, Order }
+import ./play { Direction, Request }
 import ./rules/map { Bridge, City, Pool }
 import ./taps
 import ./words
@@ -25,8 +25,8 @@ pub view Levers() {
   </div>
 }
 
-view Control(order: Order, children: view(), ...button) {
-  <button on.pointerdown={taps.press(event, order)} on.click={taps.click(event, order)} ...>
+view Control(request: Request, children: view(), ...button) {
+  <button on.pointerdown={taps.press(event, request)} on.click={taps.click(event, request)} ...>
     children()
   </button>
 }
@@ -40,7 +40,7 @@ view Lever(bridge: Bridge) {
     aria-label="Swing {bridge.title} Bridge"
     aria-description="{words.bridge_state(play.current.town, bridge, :above)} above"
     disabled={play.phase != :playing}
-    order={:swing(bridge)}
+    request={:swing(bridge)}
   >
     <b>{bridge.title}</b>
     <KeyCaps keys={keyboard.bridge_key(bridge)}/>
@@ -65,7 +65,7 @@ view DropButton(pool: Pool, city: City) {
     class="plain {city.name}"
     aria-label="Drop a boat from the {pool.title} {city.name}"
     aria-disabled={play.phase != :playing or play.current.town.first_in_pool(pool, city) is none}
-    order={:drop_from(pool, city)}
+    request={:drop_from(pool, city)}
   >
     <span class="name">{pool.title}</span>
     <Icon name={if city == :above { icons.waves_arrow_down } else { icons.waves_arrow_up }}/>
@@ -78,7 +78,7 @@ view FollowButton(direction: Direction, title: Str) {
   <Control
     class="plain follow"
     aria-label="Follow the {direction.name} traveler"
-    order={:follow(direction)}
+    request={:follow_another(direction)}
   >
     {title}
     <KeyCaps keys={keyboard.follow_key(direction)}/>
@@ -90,7 +90,7 @@ view FollowUrgentButton() {
     class="plain follow"
     aria-label="Follow the most urgent rush order"
     aria-disabled={play.current.most_urgent() is none}
-    order={:follow_urgent}
+    request={:follow_urgent}
   >
     "Rush"
     <KeyCaps keys={keyboard.urgent_key}/>
@@ -103,7 +103,7 @@ view DropFollowedButton() {
     class="plain follow"
     aria-label="Drop the followed boat"
     aria-disabled={play.phase != :playing or not (play.followed is some(boat) and boat.can_drop())}
-    order={if play.followed is some(mover) { :tap_traveler(mover.id) } else { :drop_followed }}
+    request={if play.followed is some(mover) { :follow_and_drop(mover.id) } else { :drop_followed }}
   >
     "Drop"
     <KeyCaps keys={keyboard.drop_key}/>
@@ -115,7 +115,7 @@ view TakeBackButton() {
     class="plain follow"
     aria-label="Take back the latest drop"
     aria-disabled={play.phase != :playing or not play.current.can_take_back()}
-    order={:take_back}
+    request={:take_back}
   >
     "Take back"
     <KeyCaps keys={keyboard.take_back_key}/>

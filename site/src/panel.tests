@@ -66,7 +66,7 @@ test "a star looks lost as soon as either city has waited too long for it" {
   tab = both.tab
 
   // With Clock Bridge down above, it's Solena that waits longer.
-  both.swing(:clock)
+  both.ask_to_swing(:clock)
   goals: List<Text> = ["…and neither city over 160 s", "…and neither city over 60 s"]
   for (seconds, lost) in [(60, 0), (61, 1), (160, 1), (161, 2)] {
     while both.model.outcome().above < seconds { both.run(one_tick) }

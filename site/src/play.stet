@@ -63,7 +63,7 @@ fn tick() {
 fn tick_players_game() {
   // In a shift or a watch, the clock makes no move for the player. The exception is for @current's
   // first value.
-  claim never uses Game.tap except [demonstration]
+  claim never uses Game.ask_to_swing except [demonstration]
   claim never uses Game.drop_boat except [demonstration]
   claim never uses Game.take_back
 
@@ -108,31 +108,31 @@ pub fn toggle_pause() {
 }
 
 // What a key or a tap asks for.
-pub type Order =
+pub type Request =
   | swing(Bridge)
   | drop_from(pool: Pool, city: City)
-  | tap_traveler(id: Int)
-  | follow(Direction)
+  | follow_and_drop(id: Int)
+  | follow_another(Direction)
   | follow_urgent
   | drop_followed
   | take_back
   | pause
 
-pub fn obey(order: Order) {
-  match order {
-    :swing(bridge) => tap(bridge)
-    :drop_from(pool, city) => tap_pool(pool, city)
-    :tap_traveler(id) => tap_traveler(id)
-    :follow(direction) => follow_another(direction)
+pub fn obey(request: Request) {
+  match request {
+    :swing(bridge) => ask_to_swing(bridge)
+    :drop_from(pool, city) => drop_from(pool, city)
+    :follow_and_drop(id) => follow_and_drop(id)
+    :follow_another(direction) => follow_another(direction)
     :follow_urgent => follow_urgent()
-    :drop_followed => tap_followed()
+    :drop_followed => drop_followed()
     :take_back => take_back()
     :pause => toggle_pause()
   }
 }
 
-pub fn tap(bridge: Bridge) {
-  if @is_running { @current.tap(bridge) }
+pub fn ask_to_swing(bridge: Bridge) {
+  if @is_running { @current.ask_to_swing(bridge) }
 }
 
 pub fn follow(id: Int) { @followed_id = id }
@@ -153,7 +153,7 @@ fn follow_another(direction: Direction) {
 }
 
 // Follows a traveler, and drops it if it's a boat in still water.
-pub fn tap_traveler(id: Int) {
+pub fn follow_and_drop(id: Int) {
   follow(id)
   if @is_running and @current.drop_boat(id) { splash_followed() }
 }
@@ -166,12 +166,12 @@ pub fn take_back() {
   }
 }
 
-fn tap_followed() {
-  if @followed_id is some(id) { tap_traveler(id) }
+fn drop_followed() {
+  if @followed_id is some(id) { follow_and_drop(id) }
 }
 
-pub fn tap_pool(pool: Pool, city: City) {
-  if @current.town.first_in_pool(pool, city) is some(id) { tap_traveler(id) }
+pub fn drop_from(pool: Pool, city: City) {
+  if @current.town.first_in_pool(pool, city) is some(id) { follow_and_drop(id) }
 }
 
 fn splash_followed() {

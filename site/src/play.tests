@@ -8,7 +8,7 @@ with test_tabs
 fn make_move(edit both: Lockstep, move: keeper.Move) {
   tab = both.tab
   match move {
-    :tap(bridge) => both.swing(bridge)
+    :swing(bridge) => both.ask_to_swing(bridge)
     :drop_boat(id) => {
       in_sight = both.model.town.travelers.filter(it => it.has_set_out())
       for _ in in_sight {

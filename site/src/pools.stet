@@ -23,7 +23,7 @@ pub view PoolButton(pool: Pool, city: City) {
     tabindex="-1"
     on.pointerdown={taps.press(event, :drop_from(pool, city))}
     on.click={taps.click(event, :drop_from(pool, city))}
-    on.keydown.enter={if not event.repeat { play.tap_pool(pool, city) }}
+    on.keydown.enter={if not event.repeat { play.drop_from(pool, city) }}
   >
     <path class="mirror" d={outline}/>
     <path class="glint" d="M-30 8 l22 -26 M-20 12 l12 -14 M16 18 l14 -16"/>

@@ -103,7 +103,7 @@ test "a click on a cart counts, though it turns or passes another during it" {
   tab = both.tab
 
   // With Eel Bridge down, the carts above go round by the quay.
-  both.swing(:eel)
+  both.ask_to_swing(:eel)
   while both.model.ticks < 400 {
     everyone = both.model.town.travelers
     turning =
@@ -248,7 +248,7 @@ test "Enter swings a bridge that has the focus" {
   expect states(tab, "Salt") == ["swinging", "swinging"]
 }
 
-test "Enter that's held on a bridge doesn't take its own tap back" {
+test "Enter that's held on a bridge doesn't call its own swing off" {
   tab = start()
   tab.focus("Salt Bridge above")
   tab.key_down("enter")
@@ -321,7 +321,7 @@ fn draw_tap(tab: BrowserTab, edit rng: random.Rng, model: Game) -> Tap {
 
 fn act(edit model: Game, aim: Aim) {
   match aim {
-    :bridge(bridge) => model.tap(bridge)
+    :bridge(bridge) => model.ask_to_swing(bridge)
     :pool(pool, city) => if model.town.first_in_pool(pool, city) is some(id) {
       expect model.drop_boat(id)
     }

@@ -41,7 +41,7 @@ view Vehicle(mover: Traveler) {
     opacity={@placed.opacity.round_to(2)}
     role="presentation"
     on.pointerdown={press_nearest(event)}
-    on.click={taps.click(event, :tap_traveler(mover.id))}
+    on.click={taps.click(event, :follow_and_drop(mover.id))}
   >
     // The body glides aside, but the ring is always just where a tap finds it.
     <circle class="reach" class.droppable={mover.can_drop()} cx={@aside.x} cy={@aside.y} r={reach}/>
@@ -57,7 +57,7 @@ view Vehicle(mover: Traveler) {
 // In a queue, one traveler's reach lies over the next, so it's the nearest that's meant.
 pub fn press_nearest(event: PointerEvent) {
   if nearest_to(in_picture(event), play.current.town.travelers, play.between_ticks) is some(id) {
-    taps.press(event, :tap_traveler(id))
+    taps.press(event, :follow_and_drop(id))
   }
 }
 

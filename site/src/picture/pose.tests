@@ -81,7 +81,7 @@ test "the head of a queue isn't hidden by the boat that waits to turn in behind 
 test "whichever bridges are left raised, nobody in a queue hides another" {
   set_time_limit(2m)
   var played = Game(:shift(:spring_tide))
-  for bridge in Bridge.all.filter(_ => each(false, true)) { played.tap(bridge) }
+  for bridge in Bridge.all.filter(_ => each(false, true)) { played.ask_to_swing(bridge) }
   while not played.is_over() { played.tick() }
 
   everyone = played.town.travelers

@@ -41,8 +41,8 @@ pub type Game {
   claim every method except [tick] {
     @ticks == old @ticks and @above == old @above and @below == old @below
   }
-  // An order's time never goes back up, and once it has been counted it's never counted again. A
-  // tap, a drop or a take-back leaves it as it is.
+  // An order's time never goes back up, and once it has been counted it's never counted again.
+  // Asking for a swing, a drop or a take-back leaves it as it is.
   claim @orders.statuses.size == @arrivals.size
   claim every id, status in @orders.statuses { (status != :ordinary) == @arrivals[id].is_rush }
   claim every method {
@@ -61,7 +61,7 @@ pub type Game {
     }
   }
   claim every method { @duty == old @duty and @arrivals == old @arrivals }
-  // The latest drop was of a boat, which hasn't been back since. No tap or tick forgets it.
+  // The latest drop was of a boat, which hasn't been back since. No swing or tick forgets it.
   claim if @latest_drop is some(latest) {
     latest.tick <= @ticks and latest.boat_id < @town.admitted and every it in @town.travelers {
       if it.id == latest.boat_id { it.mode() == :boat and it.city != latest.from }
@@ -156,10 +156,10 @@ pub fn Game.most_urgent(self) -> Int? {
   fresh.min().map(((_, id)) => id)
 }
 
-pub fn Game.tap(edit self, bridge: Bridge) {
+pub fn Game.ask_to_swing(edit self, bridge: Bridge) {
   claim only_asks((old self).town, @town, bridge)
 
-  @town.tap(bridge)
+  @town.ask_to_swing(bridge)
 }
 
 // It returns false if that boat can't be dropped.

@@ -97,7 +97,7 @@ fn hold_at(edit game: Game, bridge: Bridge, ticks: Int) {
   while not game.town.travelers.any(it => it.is_waiting()) { game.tick() }
 
   run(edit game, ticks - pair.swing_ticks)
-  game.tap(bridge)
+  game.ask_to_swing(bridge)
   run(edit game, pair.swing_ticks)
   expect game.town.travelers[0].is_moving()
 }
@@ -307,7 +307,7 @@ test "the 3 s run on while a boat is at a bridge" {
 
 test "a take-back refunds nothing, to a city or to an order" {
   var game = Game(:watch(7))
-  game.tap(:crown)
+  game.ask_to_swing(:crown)
   id = drop_at(edit game, 265, :basin, :above)
   expect game.orders.ticks_left(id) == 60
   run(edit game, 27)
@@ -319,7 +319,7 @@ test "a take-back refunds nothing, to a city or to an order" {
   expect game == Game { ..before, town: game.town, latest_drop: none }
 }
 
-type Step = tap(Bridge) | drop(pool: map.Pool, city: City) | take_back | run(ticks: u8)
+type Step = swing(Bridge) | drop(pool: map.Pool, city: City) | take_back | run(ticks: u8)
 
 test "the score and the spoiled agree with a stopwatch on each order" (
   number: watch.WatchNumber,
@@ -328,7 +328,7 @@ test "the score and the spoiled agree with a stopwatch on each order" (
   var game = Game(:watch(number)), stood = List.filled(280, 0)
   for step in steps {
     match step {
-      :tap(bridge) => game.tap(bridge)
+      :swing(bridge) => game.ask_to_swing(bridge)
       :drop(pool, city) => if game.town.first_in_pool(pool, city) is some(id) {
         expect game.drop_boat(id)
       }

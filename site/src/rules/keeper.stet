@@ -11,7 +11,7 @@ const ticks_between_moves = 30
 // How many tiles ahead of each traveler it looks.
 const foresight = 6
 
-pub type Move = tap(Bridge) | drop_boat(id: Int)
+pub type Move = swing(Bridge) | drop_boat(id: Int)
 
 pub fn next_move(town: Town) -> Move? {
   if town.travelers.first_where(boat => gains_by_dropping(town, boat)) is some(boat) {
@@ -20,14 +20,14 @@ pub fn next_move(town: Town) -> Move? {
 
   settled = Bridge.all.filter(bridge => town.pair(bridge).is_settled())
   busiest = try settled.max_by(bridge => pressure(town, bridge))
-  if pressure(town, busiest) > 0 { :tap(busiest) } else { none }
+  if pressure(town, busiest) > 0 { :swing(busiest) } else { none }
 }
 
 // Runs the game for a tick, and first makes a move if one is due.
 pub fn play_tick(edit game: Game) {
   if game.ticks % ticks_between_moves == 0 and next_move(game.town) is some(move) {
     match move {
-      :tap(bridge) => game.tap(bridge)
+      :swing(bridge) => game.ask_to_swing(bridge)
       :drop_boat(id) => _ = game.drop_boat(id)
     }
   }

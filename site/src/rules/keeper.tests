@@ -22,7 +22,7 @@ test "a keeper who dozes, and keeps a city waiting over 31 seconds, misses a tar
   expect game.outcome().stars(:first_light) == 2
 }
 
-test "it drops a boat that's held in still water, and taps for one that's held elsewhere" {
+test "it drops a boat that's held in still water, and swings a bridge for one that's held elsewhere" {
   var town = Town([])
   expect next_move(town) is none
 
@@ -32,7 +32,7 @@ test "it drops a boat that's held in still water, and taps for one that's held e
 
   expect next_move(town) == :drop_boat(1)
   expect town.drop_boat(1)
-  expect next_move(town) == :tap(:glass)
+  expect next_move(town) == :swing(:glass)
 }
 
 // Records are saved against these, so a change to a shift's traffic or to the rules has to show.
@@ -81,7 +81,7 @@ pub fn next_watch_move(game: Game) -> Move? {
     return :drop_boat(id)
   }
 
-  if pressure(town, busiest) + urgency(orders, busiest) > 0 { :tap(busiest) } else { none }
+  if pressure(town, busiest) + urgency(orders, busiest) > 0 { :swing(busiest) } else { none }
 }
 
 // Like `pressure`, for the orders. The sooner one will reach the bridge, the more it counts.
@@ -97,7 +97,7 @@ fn kept_score(number: WatchNumber) -> Int {
   var game = Game(:watch(number))
   while not game.is_over() {
     match next_watch_move(game) {
-      some(:tap(bridge)) => game.tap(bridge)
+      some(:swing(bridge)) => game.ask_to_swing(bridge)
       some(:drop_boat(id)) => expect game.drop_boat(id)
       none => {}
     }
@@ -108,13 +108,13 @@ fn kept_score(number: WatchNumber) -> Int {
   game.orders.score()
 }
 
-// Taps all six bridges every `beat` seconds, from the second `first`.
+// Swings all six bridges every `beat` seconds, from the second `first`.
 fn blind_score(number: WatchNumber, beat: Int, first: Int) -> Int {
   var game = Game(:watch(number))
   for _ in 0..first * 20 { game.tick() }
 
   while not game.is_over() {
-    for bridge in Bridge.all { game.tap(bridge) }
+    for bridge in Bridge.all { game.ask_to_swing(bridge) }
 
     for _ in 0..beat * 20 { game.tick() }
   }
@@ -129,7 +129,7 @@ test "over watches 1 to 5, a move every second and a half can average 20" {
   expect first_watches.sum(kept_score) >= 20 * 5
 }
 
-test "over watches 1 to 5, tapping all six on a beat averages under 10, whenever it starts" {
+test "over watches 1 to 5, swinging all six on a beat averages under 10, whenever it starts" {
   set_time_limit(3m)
   beat = each(2..=15)
   for first in 0..=beat {

@@ -31,8 +31,8 @@ pub fn Pair.admits(self, mode: Mode, city: City) -> Bool {
   @is_settled() and @is_open_to(mode, city)
 }
 
-// Asks the pair to swing, or takes that back.
-pub fn Pair.tap(edit self) {
+// Asking a second time calls the swing off.
+pub fn Pair.ask_to_swing(edit self) {
   claim @wanted != old @wanted
   claim every city: City { @lift(city) == (old self).lift(city) }
 

@@ -13,7 +13,7 @@ test "a swing stops everyone, and then lets the others go" {
   var pair = Pair(:above)
   expect admitted(pair) == [(:cart, :below), (:boat, :above)]
 
-  pair.tap()
+  pair.ask_to_swing()
   for _ in 0..swing_ticks {
     expect admitted(pair).is_empty()
     pair.swing()
@@ -22,11 +22,11 @@ test "a swing stops everyone, and then lets the others go" {
   expect admitted(pair) == [(:cart, :above), (:boat, :below)]
 }
 
-test "a second tap sends a moving pair back" {
+test "asking a second time sends a moving pair back" {
   var pair = Pair(:below)
-  pair.tap()
+  pair.ask_to_swing()
   pair.swing()
-  pair.tap()
+  pair.ask_to_swing()
   pair.swing()
   expect pair == Pair(:below)
 }

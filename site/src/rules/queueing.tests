@@ -6,12 +6,12 @@ import ./pair
 import ./town { Town }
 import ./traveler { Cargo }
 
-// Lantern Feast at 30 s, after taps at these ticks.
-fn feast_after(taps: [(Int, Bridge)]) -> Game {
+// Lantern Feast at 30 s, after swings are asked for at these ticks.
+fn feast_after(swings: [(Int, Bridge)]) -> Game {
   var game = Game(:shift(:lantern_feast))
   while game.ticks < 30 * 20 {
-    for (tick, bridge) in taps {
-      if tick == game.ticks { game.tap(bridge) }
+    for (tick, bridge) in swings {
+      if tick == game.ticks { game.ask_to_swing(bridge) }
     }
 
     game.tick()
@@ -92,7 +92,7 @@ test "however the bridges are worked, whoever is left standing leads up to a shu
   var rng = random.new(seed), town = Town(Bridge.all)
   for _ in 0..60 {
     town.admit(draw_errand(edit rng, :above, if rng.below(6) == 0 { :boat } else { :cart }), :above)
-    town.tap(Bridge.all[rng.below(6)])
+    town.ask_to_swing(Bridge.all[rng.below(6)])
     for _ in 0..rng.below(24) { town.tick() }
 
     if rng.below(4) == 0 { expect left_stranded(town).is_empty() }

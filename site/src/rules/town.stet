@@ -24,13 +24,13 @@ pub type Town {
     every earlier in 0..later { @travelers[earlier].id < @travelers[later].id }
   }
   // These hold for any method that's added later, too. Neither bridge of a pair moves while in use,
-  // and only a tap asks one to swing.
+  // and nothing but the keeper asks one to swing.
   claim every method {
     every bridge: Bridge {
       if (old self).is_in_use(bridge) { is_unmoved(old self, self, bridge) }
     }
   }
-  claim every method except [tap] {
+  claim every method except [ask_to_swing] {
     every bridge: Bridge { @pair(bridge).wanted == (old self).pair(bridge).wanted }
   }
 
@@ -79,7 +79,7 @@ pub fn Town.queue_at(self, bridge: Bridge, city: City) -> Int {
   @travelers.count(it => it.city == city and it.is_waiting() and it.route.barrier() == bridge)
 }
 
-// The boat that a tap on a pool drops, which is the one there that has stood longest.
+// The boat that a pool drops, which is the one there that has stood longest.
 pub fn Town.first_in_pool(self, pool: Pool, city: City) -> Int? {
   claim (result is none) == every boat in @travelers { not floats_in(boat, pool, city) }
   claim if result is some(id) {
@@ -113,20 +113,20 @@ pub fn Town.admit(edit self, errand: Errand, city: City) {
 }
 
 // Asks a pair to swing, which it will do once it's empty.
-pub fn Town.tap(edit self, tapped: Bridge) {
-  claim only_asks(old self, self, tapped)
+pub fn Town.ask_to_swing(edit self, asked: Bridge) {
+  claim only_asks(old self, self, asked)
 
-  @pairs[Int(tapped)].tap()
+  @pairs[Int(asked)].ask_to_swing()
   inform(edit @travelers, @pairs)
 }
 
-// A tap changes what's asked of that pair alone. It moves no bridge and no traveler.
-pub spec fn only_asks(before: Town, after: Town, tapped: Bridge) -> Bool {
+// Asking for a swing changes what's wanted of that pair alone. It moves no bridge and no traveler.
+pub spec fn only_asks(before: Town, after: Town, asked: Bridge) -> Bool {
   nobody_moves(before.travelers, after.travelers)
     and after.delivered == before.delivered
     and every bridge: Bridge {
       is_unmoved(before, after, bridge)
-        and (after.pair(bridge).wanted != before.pair(bridge).wanted) == (bridge == tapped)
+        and (after.pair(bridge).wanted != before.pair(bridge).wanted) == (bridge == asked)
     }
 }
 

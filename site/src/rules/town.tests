@@ -24,12 +24,12 @@ test "a raised bridge passes the barge above and the cart below, and stops the o
   expect town.travelers.all(it => it.is_waiting()) and town.delivered == 2
 }
 
-test "a tapped pair waits for the cart on its reflection, and then swings" {
+test "a pair that's asked to swing waits for the cart on its reflection, and then swings" {
   var town = Town([:clock])
   town.admit(errand(:market, :guildhall), :below)
   while not town.is_in_use(:clock) { town.tick() }
 
-  town.tap(:clock)
+  town.ask_to_swing(:clock)
   run(edit town, 24)
   expect town.pair(:clock).lift(:below) == 0 and not town.is_in_use(:clock)
   run(edit town, swing_ticks)
@@ -167,7 +167,7 @@ test "however long they stand, nobody is counted as home or changes cities" {
 
 type Move =
   | admit(origin: Place, destination: Place, city: City)
-  | tap(Bridge)
+  | swing(Bridge)
   | drop(pool: Pool, city: City)
   | bring_back(which: u8)
   | run(ticks: u8)
@@ -178,7 +178,7 @@ fn play(edit town: Town, move: Move) {
       if origin.mode != destination.mode or origin == destination { return }
       for _ in 0..3 { town.admit(errand(origin, destination), city) }
     }
-    :tap(bridge) => town.tap(bridge)
+    :swing(bridge) => town.ask_to_swing(bridge)
     :drop(pool, city) => if town.first_in_pool(pool, city) is some(id) { expect town.drop_boat(id) }
     :bring_back(which) => {
       boats = town.travelers.filter(it => it.can_come_back()).map(it => it.id)
@@ -202,7 +202,7 @@ test "nobody stops on a bridge, and any jam can be cleared" (
 
   for city in City.all {
     for bridge in Bridge.all {
-      if town.pair(bridge).wanted != city { town.tap(bridge) }
+      if town.pair(bridge).wanted != city { town.ask_to_swing(bridge) }
     }
 
     run(edit town, 500 + 15 * town.travelers.size)
