@@ -121,7 +121,7 @@ test "a drop can be taken back however it was made" {
   expect follows_lemons_in(tab, "Solena")
 }
 
-test "a rush order comes back with just what it has left, and its waiting stays where it stood" {
+test "a rush order is taken back with just what it has left, and its waiting stays where it stood" {
   tab = start_watch(7, frame_rate: 20)
   tab.click("Crown Bridge above")
   wait(moments.first_order_in_round_pool)

@@ -7,7 +7,7 @@ import ./orders { Orders, Status, keeps_time }
 import ./outcome { Outcome }
 import ./shift { Shift }
 import ./timing { ticks_per_second }
-import ./town { Town, empty_pairs_swing, only_asks, only_brings_back, only_drops }
+import ./town { Town, empty_pairs_swing, only_asks, only_takes_back, only_drops }
 import ./traveler { goes_on }
 import ./watch { spoiled_limit, waiting_limit }
 
@@ -188,7 +188,7 @@ pub fn Game.can_take_back(self) -> Bool {
       })
 
   latest = @latest_drop else return false
-  @ticks - latest.tick <= take_back_ticks and @town.can_bring_back(latest.boat_id)
+  @ticks - latest.tick <= take_back_ticks and @town.can_take_back(latest.boat_id)
 }
 
 // Takes back the latest drop, and returns its boat's id. It's none if that can't be done.
@@ -198,7 +198,7 @@ pub fn Game.take_back(edit self) -> Int? {
   claim if result is some(id) {
     old @latest_drop is some(latest)
       and id == latest.boat_id
-      and only_brings_back((old self).town, @town, id)
+      and only_takes_back((old self).town, @town, id)
       and (any boat in @town.travelers { boat.id == id and boat.city == latest.from })
       and @latest_drop is none
   }
@@ -212,7 +212,7 @@ pub fn Game.take_back(edit self) -> Int? {
 
   latest = @latest_drop else return none
   if not @can_take_back() { return none }
-  @town.bring_back(latest.boat_id)
+  @town.take_back(latest.boat_id)
   @latest_drop = none
   latest.boat_id
 }

@@ -160,14 +160,15 @@ pub spec fn only_drops(before: Town, after: Town, id: Int) -> Bool {
     }
 }
 
-pub fn Town.can_bring_back(self, id: Int) -> Bool {
-  @travelers.any(boat => boat.id == id and boat.can_come_back())
+pub fn Town.can_take_back(self, id: Int) -> Bool {
+  @travelers.any(boat => boat.id == id and boat.can_change_city())
 }
 
-// Moves a boat into the other city, at the spot that it has reached.
-pub fn Town.bring_back(edit self, id: Int) {
-  proved require @can_bring_back(id)
-  claim only_brings_back(old self, self, id)
+// Moves a boat into the other city, at the spot that it has reached. It's the game that knows which
+// drop was the latest, and whether there's still time.
+pub fn Town.take_back(edit self, id: Int) {
+  proved require @can_take_back(id)
+  claim only_takes_back(old self, self, id)
 
   index = @travelers.find_where(boat => boat.id == id) else panic("it's on the way")
   @travelers[index].change_city(shut_bridges(@pairs, :boat, @travelers[index].city.twin()))
@@ -175,7 +176,7 @@ pub fn Town.bring_back(edit self, id: Int) {
 
 // That boat changes cities, and keeps its cargo, its destination and its place on the map. Nobody
 // else changes at all, and nor does any bridge.
-pub spec fn only_brings_back(before: Town, after: Town, id: Int) -> Bool {
+pub spec fn only_takes_back(before: Town, after: Town, id: Int) -> Bool {
   after.pairs == before.pairs
     and after.delivered == before.delivered
     and after.travelers.size == before.travelers.size

@@ -126,7 +126,7 @@ test "a boat that's dropped under way is just as far across its tile" {
     == [(:below, Pool.west.middle, 8)]
 }
 
-test "a boat comes back in open water, and goes on by the bridges of the city that it's back in" {
+test "a boat is taken back in open water, and goes on by the bridges of the city that it's back in" {
   var town = Town([])
   town.admit(errand(:west_sea, :glasshouse), :above)
   run(edit town, 7 * 12 + 5)
@@ -134,26 +134,26 @@ test "a boat comes back in open water, and goes on by the bridges of the city th
   run(edit town, 3 * 12)
   expect not town.travelers[0].can_drop() and town.travelers[0].route.barrier() is none
 
-  town.bring_back(0)
+  town.take_back(0)
   expect town.travelers.map(it => (it.city, it.tile, it.ticks_left, it.route.barrier()))
     == [(:above, map.tile_at(10, 9), 8, :salt)]
   run(edit town, 200)
   expect places_ahead(town) == [(19, 8)] and town.queue_at(:salt, :above) == 1
 }
 
-test "a boat can't come back while any of it is under a bridge, and a cart never can" {
+test "a boat can't be taken back while any of it is under a bridge, and a cart never can" {
   var town = Town([])
   town.admit(errand(:west_sea, :windmill), :above)
   town.admit(errand(:west_quay, :east_quay), :above)
   run(edit town, 200)
-  expect town.drop_boat(0) and town.can_bring_back(0) and not town.can_bring_back(1)
+  expect town.drop_boat(0) and town.can_take_back(0) and not town.can_take_back(1)
   for _ in 0..3 * 12 {
     town.tick()
-    expect town.is_in_use(:eel) and not town.can_bring_back(0)
+    expect town.is_in_use(:eel) and not town.can_take_back(0)
   }
 
   town.tick()
-  expect town.can_bring_back(0)
+  expect town.can_take_back(0)
 }
 
 test "however long they stand, nobody is counted as home or changes cities" {
@@ -169,7 +169,7 @@ type Move =
   | admit(origin: Place, destination: Place, city: City)
   | swing(Bridge)
   | drop(pool: Pool, city: City)
-  | bring_back(which: u8)
+  | take_back(which: u8)
   | run(ticks: u8)
 
 fn play(edit town: Town, move: Move) {
@@ -180,9 +180,9 @@ fn play(edit town: Town, move: Move) {
     }
     :swing(bridge) => town.ask_to_swing(bridge)
     :drop(pool, city) => if town.first_in_pool(pool, city) is some(id) { expect town.drop_boat(id) }
-    :bring_back(which) => {
-      boats = town.travelers.filter(it => it.can_come_back()).map(it => it.id)
-      if not boats.is_empty() { town.bring_back(boats[Int(which) % boats.size]) }
+    :take_back(which) => {
+      boats = town.travelers.filter(it => it.can_change_city()).map(it => it.id)
+      if not boats.is_empty() { town.take_back(boats[Int(which) % boats.size]) }
     }
     :run(ticks) => for _ in 0..ticks {
       town.tick()

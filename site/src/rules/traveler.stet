@@ -72,8 +72,8 @@ pub fn Traveler.can_drop(self) -> Bool {
   @mode() == :boat and Pool.all.any(pool => pool.covers(@tile)) and not @is_at_a_bridge()
 }
 
-// A dropped boat needs no still water to come back, but it still has to be clear of the bridges.
-pub fn Traveler.can_come_back(self) -> Bool {
+// Any boat that's clear of the bridges can. That's all that a take-back needs, with no still water.
+pub fn Traveler.can_change_city(self) -> Bool {
   spec is_clear = every bridge: Bridge { not @is_using(bridge) }
   claim result == (@errand.origin.mode == :boat and is_clear)
 
