@@ -7,7 +7,7 @@ import ./orders { Orders, Status, keeps_time }
 import ./outcome { Outcome }
 import ./shift { Shift }
 import ./timing { ticks_per_second }
-import ./town { Town, empty_pairs_swing, only_asks, only_takes_back, only_drops }
+import ./town { Town, empty_pairs_swing, only_asks, only_changes_city }
 import ./traveler { goes_on }
 import ./watch { spoiled_limit, waiting_limit }
 
@@ -165,8 +165,12 @@ pub fn Game.ask_to_swing(edit self, bridge: Bridge) {
 // It returns false if that boat can't be dropped.
 pub fn Game.drop_boat(edit self, id: Int) -> Bool {
   claim result == any boat in old @town.travelers { boat.id == id and boat.can_drop() }
-  claim only_drops((old self).town, @town, id)
-  claim result or @latest_drop == old @latest_drop
+  claim if result {
+    only_changes_city((old self).town, @town, id)
+  } else {
+    identical(self, old self)
+  }
+
   claim every was in old @town.travelers {
     if result and was.id == id {
       @latest_drop == Drop { boat_id: id, from: was.city, tick: @ticks }
@@ -198,7 +202,7 @@ pub fn Game.take_back(edit self) -> Int? {
   claim if result is some(id) {
     old @latest_drop is some(latest)
       and id == latest.boat_id
-      and only_takes_back((old self).town, @town, id)
+      and only_changes_city((old self).town, @town, id)
       and (any boat in @town.travelers { boat.id == id and boat.city == latest.from })
       and @latest_drop is none
   }

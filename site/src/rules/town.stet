@@ -134,30 +134,11 @@ pub spec fn only_asks(before: Town, after: Town, asked: Bridge) -> Bool {
 pub fn Town.drop_boat(edit self, id: Int) -> Bool {
   claim result == any boat in old @travelers { boat.id == id and boat.can_drop() }
   claim result == any i, was in old @travelers { @travelers[i].city != was.city }
-  claim only_drops(old self, self, id)
+  claim if result { only_changes_city(old self, self, id) } else { identical(self, old self) }
 
   index = @travelers.find_where(boat => boat.id == id and boat.can_drop()) else return false
-  @travelers[index].change_city(shut_bridges(@pairs, :boat, @travelers[index].city.twin()))
+  @change_city(index)
   true
-}
-
-// Everyone keeps their cargo, their destination and their place on the map. That boat changes
-// cities if it can drop, and nobody else changes at all.
-pub spec fn only_drops(before: Town, after: Town, id: Int) -> Bool {
-  after.pairs == before.pairs
-    and after.delivered == before.delivered
-    and after.travelers.size == before.travelers.size
-    and every i, was in before.travelers {
-      now = after.travelers[i]
-      if was.id == id and was.can_drop() {
-        was.mode() == :boat
-          and now.city != was.city
-          and is_in_place(was, now)
-          and now.ticks_stood == 0
-      } else {
-        identical(now, was)
-      }
-    }
 }
 
 pub fn Town.can_take_back(self, id: Int) -> Bool {
@@ -168,22 +149,32 @@ pub fn Town.can_take_back(self, id: Int) -> Bool {
 // drop was the latest, and whether there's still time.
 pub fn Town.take_back(edit self, id: Int) {
   proved require @can_take_back(id)
-  claim only_takes_back(old self, self, id)
+  claim only_changes_city(old self, self, id)
 
   index = @travelers.find_where(boat => boat.id == id) else panic("it's on the way")
-  @travelers[index].change_city(shut_bridges(@pairs, :boat, @travelers[index].city.twin()))
+  @change_city(index)
+}
+
+fn Town.change_city(edit self, index: Int) {
+  proved require 0 <= index < @travelers.size and @travelers[index].can_change_city()
+
+  edit boat = @travelers[index]
+  boat.change_city(shut_bridges(@pairs, :boat, boat.city.twin()))
 }
 
 // That boat changes cities, and keeps its cargo, its destination and its place on the map. Nobody
 // else changes at all, and nor does any bridge.
-pub spec fn only_takes_back(before: Town, after: Town, id: Int) -> Bool {
+pub spec fn only_changes_city(before: Town, after: Town, id: Int) -> Bool {
   after.pairs == before.pairs
     and after.delivered == before.delivered
     and after.travelers.size == before.travelers.size
     and every i, was in before.travelers {
       now = after.travelers[i]
       if was.id == id {
-        now.city != was.city and is_in_place(was, now) and now.ticks_stood == 0
+        was.mode() == :boat
+          and now.city != was.city
+          and is_in_place(was, now)
+          and now.ticks_stood == 0
       } else {
         identical(now, was)
       }
@@ -246,16 +237,12 @@ pub spec fn empty_pairs_swing(before: Town, after: Town) -> Bool {
 
 fn Town.swing_bridges(edit self) {
   claim empty_pairs_swing(old self, self)
-  claim every bridge: Bridge {
-    is_unmoved(old self, self, bridge)
-      == ((old self).is_in_use(bridge) or (old self).pair(bridge).is_settled())
-  }
-
   claim nobody_moves(old @travelers, @travelers) and @delivered == old @delivered
 
-  for bridge in Bridge.all {
-    if not @travelers.any(traveler => traveler.is_using(bridge)) { @pairs[Int(bridge)].swing() }
-  }
+  // The empty pairs are found first. Once one has moved, the routes may be out of date, and the
+  // town's claims don't let it call its own methods until they've been mended.
+  empty = Bridge.all.filter(bridge => not @is_in_use(bridge))
+  for bridge in empty { @pairs[Int(bridge)].swing() }
 
   inform(edit @travelers, @pairs)
 }
