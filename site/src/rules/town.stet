@@ -1,7 +1,9 @@
 // Both cities, with their bridges and everyone who's on the move.
+import ./circles
 import ./map { Bridge, City, Mode, Pool }
 import ./pair { Pair, swing_ticks }
 import ./queueing
+import ./queueing_spec { has_no_circle, is_held_up }
 import ./traveler { Errand, Traveler, goes_on, is_in_place, is_on_the_same_spot }
 
 // The pairs are in the order of Bridge.all.
@@ -195,14 +197,14 @@ pub fn Town.tick(edit self) {
   claim every now in @travelers { now.is_waiting() == (now.ticks_left == 0) }
 
   // With no circles, every queue leads up to a shut bridge, or to someone who's free to move.
-  claim queueing.has_no_circle(@travelers)
+  claim has_no_circle(@travelers)
 
   @swing_bridges()
   spec informed = @travelers
   for index in 0..@travelers.size {
     invariant every i in 0..index { has_had_its_turn((old @travelers)[i], @travelers[i]) }
     invariant every i in index..informed.size { identical(@travelers[i], informed[i]) }
-    invariant queueing.has_no_circle(@travelers[..index])
+    invariant has_no_circle(@travelers[..index])
 
     @move_traveler(index)
   }
@@ -270,10 +272,8 @@ fn Town.move_traveler(edit self, index: Int) {
   // Nobody is left standing without a reason.
   claim @travelers[index].is_moving()
     or @travelers[index].is_home()
-    or queueing.is_held_up(@travelers[index], @travelers)
-  claim if queueing.has_no_circle((old @travelers)[..index]) {
-    queueing.has_no_circle(@travelers[..index + 1])
-  }
+    or is_held_up(@travelers[index], @travelers)
+  claim if has_no_circle((old @travelers)[..index]) { has_no_circle(@travelers[..index + 1]) }
 
   @travelers[index].roll()
   if @travelers[index].is_moving() or @travelers[index].has_arrived() { return }
@@ -284,7 +284,7 @@ fn Town.move_traveler(edit self, index: Int) {
 
     // Whoever would close a circle, with those who have had their turn, goes on instead. That makes
     // room for the one behind it.
-    if queueing.is_in_a_circle(@travelers[..index + 1], index) { @travelers[index].step() }
+    if circles.is_in_a_circle(@travelers[..index + 1], index) { @travelers[index].step() }
   }
 }
 

@@ -1,7 +1,7 @@
 import random
 import ./arrival { draw_errand }
 import ./game { Game }
-import ./map { City, Place }
+import ./map { Bridge, City, Place }
 import ./pair
 import ./town { Town }
 import ./traveler { Cargo }
