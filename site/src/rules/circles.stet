@@ -1,43 +1,32 @@
 // The search for a circle of waiting, which nobody in it could ever leave.
-import ./circles_proof { has_waiters_in, stays_among_those_found }
-import ./queueing { is_queued_behind }
-import ./queueing_spec { is_circle, waits_for }
+import ./circles_proof { is_searched, misses_no_circle }
+import ./queueing { would_queue_behind }
+import ./queueing_spec { can_stand_in_no_circle, waits_for, would_wait_for }
 import ./traveler { Traveler }
 
-// Whether a traveler is waiting for others who in the end are waiting for it, as two are that have
-// to turn round into each other's places. It finds all who wait for it, then all who wait for
-// them, and so on.
-pub fn is_in_a_circle(everyone: [Traveler], index: Int) -> Bool {
+// Whether a traveler, if it stood, would be waiting for others who in the end are waiting for it,
+// as two are that have to turn round into each other's places. It finds all who wait for that
+// traveler, then all who wait for them, and so on.
+pub fn would_close_a_circle(everyone: [Traveler], index: Int) -> Bool {
   proved require 0 <= index < everyone.size
   claim if result {
-    any other in everyone { waits_for(everyone[index], other) }
+    any other in everyone { would_wait_for(everyone[index], other) }
   }
 
-  claim result or every circle: [Traveler] {
-    if is_circle(circle, everyone) { not circle.has(everyone[index]) }
-  }
+  claim result or can_stand_in_no_circle(everyone, index)
 
   var found: List<Int> = [index], searched = 0
   while searched < found.size {
     invariant every i in found { 0 <= i < everyone.size }
-    invariant every i in found[..searched] { has_waiters_in(everyone, i, found, index) }
+    invariant every i in found[..searched] { is_searched(everyone, i, found, index) }
 
-    waiters = waiters_for(everyone[found[searched]], everyone)
-    if waiters.has(index) { return true }
-    found += waiters.filter(it => not found.has(it))
+    leader = everyone[found[searched]]
+    if would_queue_behind(everyone[index], leader) { return true }
+    found += waiters_for(leader, everyone).filter(it => not found.has(it))
     searched += 1
   }
 
-  // Going back from its place in a circle, and on from the end, would have come round to it.
-  prove every circle: [Traveler] {
-    if is_circle(circle, everyone) { not circle.has(everyone[index]) }
-  } by {
-    if is_circle(circle, everyone) and circle.find(everyone[index]) is some(place) {
-      stays_among_those_found(everyone, found, index, circle, 0, place)
-      stays_among_those_found(everyone, found, index, circle, place, circle.size - 1)
-    }
-  }
-
+  proof misses_no_circle(everyone, found, index)
   false
 }
 
@@ -52,7 +41,7 @@ fn waiters_for(leader: Traveler, everyone: [Traveler]) -> List<Int> {
 
   var waiters = List<Int>()
   for index, other in everyone {
-    if is_queued_behind(other, leader) { waiters.push(index) }
+    if other.is_waiting() and would_queue_behind(other, leader) { waiters.push(index) }
   }
 
   waiters

@@ -1,36 +1,63 @@
 // Why the search in circles.stet misses no circle. Nothing here runs.
-import ./queueing_spec { is_circle, waits_for }
+import ./queueing_spec { can_stand_in_no_circle, is_circle, only_stands, waits_for, would_wait_for }
 import ./traveler { Traveler }
 
-// All who wait for this leader have been found, and none of them is where the search started.
-pub spec fn has_waiters_in(everyone: [Traveler], leader: Int, found: [Int], start: Int) -> Bool {
-  every i, other in everyone {
-    if waits_for(other, everyone[leader]) { found.has(i) and i != start }
+// All who wait for this leader have been found, and the traveler at `start` wouldn't wait for it.
+pub spec fn is_searched(everyone: [Traveler], leader: Int, found: [Int], start: Int) -> Bool {
+  not would_wait_for(everyone[start], everyone[leader]) and every i, other in everyone {
+    if waits_for(other, everyone[leader]) { found.has(i) }
   }
 }
 
-// Once the search has ended, going back round a circle from anyone that it found only ever comes to
-// others that it found, and never to where it started.
-pub proof fn stays_among_those_found(
+// The search has been through everyone that it found, without coming round to where it started.
+spec fn has_ended(everyone: [Traveler], found: [Int], start: Int) -> Bool {
+  0 <= start < everyone.size and found.has(start) and every i in found {
+    0 <= i < everyone.size and is_searched(everyone, i, found, start)
+  }
+}
+
+pub proof fn misses_no_circle(everyone: [Traveler], found: [Int], start: Int) {
+  require has_ended(everyone, found, start)
+  claim can_stand_in_no_circle(everyone, start)
+
+  // Going back from its place in a circle, and on from the end, would have come round to it.
+  prove every after: [Traveler] {
+    every circle: [Traveler] {
+      if only_stands(everyone, after, start) and is_circle(circle, after) {
+        not circle.has(after[start])
+      }
+    }
+  } by {
+    if circle.find(after[start]) is some(place) {
+      stays_among_those_found(everyone, found, start, after, circle, 0, place)
+      stays_among_those_found(everyone, found, start, after, circle, place, circle.size - 1)
+    }
+  }
+}
+
+// Going back round a circle from anyone who was found only ever comes to others who were, and never
+// to where the search started. `after` is everyone once that traveler stands.
+proof fn stays_among_those_found(
   everyone: [Traveler],
   found: [Int],
   start: Int,
+  after: [Traveler],
   circle: [Traveler],
   back: Int,
   front: Int,
 ) {
-  require every i in found {
-    0 <= i < everyone.size and has_waiters_in(everyone, i, found, start)
-  }
-
-  require is_circle(circle, everyone) and 0 <= back <= front < circle.size
-  require any i in found { everyone[i] == circle[front] }
-  claim any i in found { everyone[i] == circle[back] }
-  claim every i, member in everyone {
-    if back < front and member == circle[back] { i != start }
-  }
+  require has_ended(everyone, found, start) and only_stands(everyone, after, start)
+  require is_circle(circle, after) and 0 <= back <= front < circle.size
+  require any i in found { after[i] == circle[front] }
+  claim any i in found { after[i] == circle[back] }
+  claim back == front or circle[back] != after[start]
 
   if back < front {
-    stays_among_those_found(everyone, found, start, circle, back + 1, front)
+    stays_among_those_found(everyone, found, start, after, circle, back + 1, front)
+    prove every leader in found {
+      every i, other in after {
+        if waits_for(other, after[leader]) { found.has(i) and i != start }
+      }
+    }
   }
 }

@@ -67,6 +67,12 @@ pub table Pool | title: Str   | middle: Tile {
 
 pub fn Pool.covers(self, tile: Tile) -> Bool { tile == @middle or are_adjacent(@middle, tile) }
 
+pub fn is_a_bridge(tile: Tile) -> Bool {
+  claim result == any bridge: Bridge { bridge.tile == tile }
+
+  plan[tile] == '#'
+}
+
 pub fn is_passable(mode: Mode, tile: Tile) -> Bool {
   match plan[tile] {
     '#' => true

@@ -29,8 +29,12 @@ pub spec fn is_behind(traveler: Traveler, other: Traveler) -> Bool {
   }
 }
 
+pub spec fn would_wait_for(traveler: Traveler, other: Traveler) -> Bool {
+  has_to_queue(traveler) and is_behind(traveler, other)
+}
+
 pub spec fn waits_for(traveler: Traveler, other: Traveler) -> Bool {
-  traveler.is_waiting() and has_to_queue(traveler) and is_behind(traveler, other)
+  traveler.is_waiting() and would_wait_for(traveler, other)
 }
 
 // Each of these waits for the next, and the last is the first again.
@@ -43,4 +47,28 @@ pub spec fn is_circle(circle: [Traveler], everyone: [Traveler]) -> Bool {
 
 pub spec fn has_no_circle(everyone: [Traveler]) -> Bool {
   every circle: [Traveler] { not is_circle(circle, everyone) }
+}
+
+// If the traveler at `index` stood, it would be in no circle.
+pub spec fn can_stand_in_no_circle(everyone: [Traveler], index: Int) -> Bool {
+  every after: [Traveler] {
+    every circle: [Traveler] {
+      if only_stands(everyone, after, index) and is_circle(circle, after) {
+        not circle.has(after[index])
+      }
+    }
+  }
+}
+
+// The traveler at `index` keeps its place and its route, as it does when it stands. Nobody else
+// changes at all.
+pub spec fn only_stands(before: [Traveler], after: [Traveler], index: Int) -> Bool {
+  after.size == before.size and every i, was in before {
+    now = after[i]
+    if i == index {
+      now.city == was.city and now.tile == was.tile and identical(now.route, was.route)
+    } else {
+      identical(now, was)
+    }
+  }
 }

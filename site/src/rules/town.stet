@@ -1,5 +1,5 @@
 // Both cities, with their bridges and everyone who's on the move.
-import ./circles
+import ./circles { would_close_a_circle }
 import ./map { Bridge, City, Mode, Pool }
 import ./pair { Pair, swing_ticks }
 import ./queueing
@@ -277,15 +277,12 @@ fn Town.move_traveler(edit self, index: Int) {
 
   @travelers[index].roll()
   if @travelers[index].is_moving() or @travelers[index].has_arrived() { return }
-  if queueing.may_step(@travelers[index], @travelers) {
-    @travelers[index].step()
-  } else {
-    @travelers[index].stand()
 
-    // Whoever would close a circle, with those who have had their turn, goes on instead. That makes
-    // room for the one behind it.
-    if circles.is_in_a_circle(@travelers[..index + 1], index) { @travelers[index].step() }
-  }
+  // Whoever would close a circle, with those who have had their turn, goes on instead. That makes
+  // room for the one behind it.
+  may_go = queueing.may_step(@travelers[index], @travelers)
+    or would_close_a_circle(@travelers[..index + 1], index)
+  if may_go { @travelers[index].step() } else { @travelers[index].stand() }
 }
 
 fn Town.deliver(edit self) {
