@@ -8,7 +8,7 @@ import ./play
 import ./pools { PoolButton, Splashes }
 import ./rules/map { Bridge, City, Pool }
 import ./rush { RushOrders }
-import ./taps
+import ./taps { BoardButton }
 import ./traffic { FollowedRoute, QueueBadge, Traffic }
 import ./words
 
@@ -48,31 +48,17 @@ view BridgeButton(bridge: Bridge, city: City) {
   live linked = play.current.town.pair(bridge)
   live state: Text = words.bridge_state(play.current.town, bridge, city)
 
-  <g
+  <BoardButton
+    target={:bridge(bridge)}
     class="bridge"
     class.asked={not @linked.is_settled()}
     transform={layout.center(bridge.tile).translation()}
-    role="button"
     aria-label="{bridge.title} Bridge {city.name}"
     aria-description={@state}
-    tabindex="-1"
-    on.pointerdown={press_bridge(event, bridge)}
-    on.click={taps.click(event, :swing(bridge))}
-    on.keydown.enter={if not event.repeat { play.ask_to_swing(bridge) }}
   >
     <rect class="target" x="-52" y="-36" width="104" height="72" rx="22"/>
     <Drawbridge linked={@linked} city={city}/>
-  </g>
-}
-
-// A waiting boat's ring reaches under the bridge's target, and a browser draws a finger to the
-// bridge from further still.
-fn press_bridge(event: PointerEvent, bridge: Bridge) {
-  if traffic.is_on_a_ring(event) {
-    traffic.press_nearest(event)
-  } else {
-    taps.press(event, :swing(bridge))
-  }
+  </BoardButton>
 }
 
 view KeyHints(city: City) {

@@ -74,6 +74,9 @@ pub fn states(tab: BrowserTab, bridge: Str) -> List<Text> {
   )
 }
 
+// What each lever says of the boats that it lets through.
+pub fn levers(tab: BrowserTab) -> List<Text> { tab.texts(css(".lets")) }
+
 // Wins the first shift slowly, by letting everyone queue and then clearing each city in turn.
 pub fn win_first_light(tab: BrowserTab) {
   tab.set_frame_rate(5)

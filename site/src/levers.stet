@@ -2,9 +2,9 @@
 import icons { Icon }
 import widgets/shortcuts { KeyCaps }
 import ./keyboard
-import ./play { Direction, Request }
+import ./play { Direction }
 import ./rules/map { Bridge, City, Pool }
-import ./taps
+import ./taps { Control }
 import ./words
 
 pub view Levers() {
@@ -23,12 +23,6 @@ pub view Levers() {
       <TakeBackButton/>
     </div>
   </div>
-}
-
-view Control(request: Request, children: view(), ...button) {
-  <button on.pointerdown={taps.press(event, request)} on.click={taps.click(event, request)} ...>
-    children()
-  </button>
 }
 
 view Lever(bridge: Bridge) {

@@ -1,5 +1,5 @@
 import test_tabs { css, wait }
-import ./helpers { Lockstep, start, states }
+import ./helpers { Lockstep, levers, start, states }
 import ./moments
 import ./picture/pose { pose_of }
 
@@ -95,17 +95,17 @@ test "the levers show each bridge's queues" {
 test "each lever shows whose boats it lets through, or that it's changing" {
   (solena, anelos) = ("Solena's boats", "Anelos's boats")
   tab = start()
-  expect tab.texts(css(".lets")) == [solena, solena, anelos, solena, anelos, anelos]
+  expect levers(tab) == [solena, solena, anelos, solena, anelos, anelos]
   tab.press("e")
-  expect tab.texts(css(".lets"))[2] == "Changing"
+  expect levers(tab)[2] == "Changing"
 
   // A barge is under Eel Bridge, which lets nobody else through while it clears.
   wait(moments.tulips_under_eel)
   tab.press("a")
   wait(1s)
-  expect tab.texts(css(".lets")) == [solena, solena, solena, "Changing", anelos, anelos]
+  expect levers(tab) == [solena, solena, solena, "Changing", anelos, anelos]
   wait(1.5s)  // The barge is through, and the pair has swung.
-  expect tab.texts(css(".lets"))[3] == anelos
+  expect levers(tab)[3] == anelos
 }
 
 test "each pool's buttons show its name and their city" {

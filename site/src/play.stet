@@ -112,6 +112,7 @@ pub type Request =
   | swing(Bridge)
   | drop_from(pool: Pool, city: City)
   | follow_and_drop(id: Int)
+  | follow(id: Int)
   | follow_another(Direction)
   | follow_urgent
   | drop_followed
@@ -123,6 +124,7 @@ pub fn obey(request: Request) {
     :swing(bridge) => ask_to_swing(bridge)
     :drop_from(pool, city) => drop_from(pool, city)
     :follow_and_drop(id) => follow_and_drop(id)
+    :follow(id) => follow(id)
     :follow_another(direction) => follow_another(direction)
     :follow_urgent => follow_urgent()
     :drop_followed => drop_followed()
@@ -131,11 +133,11 @@ pub fn obey(request: Request) {
   }
 }
 
-pub fn ask_to_swing(bridge: Bridge) {
+fn ask_to_swing(bridge: Bridge) {
   if @is_running { @current.ask_to_swing(bridge) }
 }
 
-pub fn follow(id: Int) { @followed_id = id }
+fn follow(id: Int) { @followed_id = id }
 
 fn follow_urgent() {
   if @current.most_urgent() is some(id) { follow(id) }
@@ -153,13 +155,13 @@ fn follow_another(direction: Direction) {
 }
 
 // Follows a traveler, and drops it if it's a boat in still water.
-pub fn follow_and_drop(id: Int) {
+fn follow_and_drop(id: Int) {
   follow(id)
   if @is_running and @current.drop_boat(id) { splash_followed() }
 }
 
 // The boat splashes and is followed, as at a drop. The drops behind the menu can't be taken back.
-pub fn take_back() {
+fn take_back() {
   if @phase == :playing and @current.take_back() is some(id) {
     follow(id)
     splash_followed()
@@ -170,7 +172,7 @@ fn drop_followed() {
   if @followed_id is some(id) { follow_and_drop(id) }
 }
 
-pub fn drop_from(pool: Pool, city: City) {
+fn drop_from(pool: Pool, city: City) {
   if @current.town.first_in_pool(pool, city) is some(id) { follow_and_drop(id) }
 }
 

@@ -2,7 +2,7 @@
 import ./picture/layout
 import ./play
 import ./rules/map { City, Pool }
-import ./taps
+import ./taps { BoardButton }
 
 pub view PoolButton(pool: Pool, city: City) {
   live has_boat = play.current.town.first_in_pool(pool, city) is not none
@@ -14,20 +14,16 @@ pub view PoolButton(pool: Pool, city: City) {
     "M-66 32 V2 a66 40 0 0 1 132 0 V32"
   }
 
-  <g
+  <BoardButton
+    target={:pool(pool, city)}
     class="pool"
     class.ready={@has_boat}
     transform={layout.center(pool.middle).translation()}
-    role="button"
     aria-label="{pool.title} {city.name}"
-    tabindex="-1"
-    on.pointerdown={taps.press(event, :drop_from(pool, city))}
-    on.click={taps.click(event, :drop_from(pool, city))}
-    on.keydown.enter={if not event.repeat { play.drop_from(pool, city) }}
   >
     <path class="mirror" d={outline}/>
     <path class="glint" d="M-30 8 l22 -26 M-20 12 l12 -14 M16 18 l14 -16"/>
-  </g>
+  </BoardButton>
 }
 
 // Rings spread in both cities from where a boat went through.

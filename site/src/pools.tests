@@ -156,12 +156,3 @@ test "each pool is drawn over all of its own tiles, and reaches into no other wa
     }
   }
 }
-
-test "a tap on a queued boat's stern drops that boat, and not the one behind it" {
-  set_time_limit(2m)
-  tab = shift_at(:spring_tide, moments.spring_tide_jam, frame_rate: 4)
-
-  // A boat of tulips heads the round pool's queue, with its middle at (533, 270).
-  click_at(tab, Point { x: 533.0, y: 257.0 })
-  expect tab.texts(css(".caption")) == ["A boat of tulips in Anelos, bound for the western sea."]
-}

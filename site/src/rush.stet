@@ -1,6 +1,6 @@
 // The rush orders on the board. They're drawn over both cities, and the right way up in each.
 import ./picture/layout { Point }
-import ./picture/pose { pose_of, pulled_over }
+import ./picture/pose { middle_of }
 import ./play
 import ./rules/timing { ticks_per_second }
 import ./rules/traveler { Traveler }
@@ -33,8 +33,9 @@ pub view RushOrders() {
 }
 
 view FreshOrder(mover: Traveler, ticks_left: Int) {
-  live aside = pulled_over(mover, play.current.town.travelers)
-  live middle = pose_of(mover, play.between_ticks).position + @aside
+  // One that's waiting stays put between ticks, so its place needn't be found again at each frame.
+  live between_ticks = if mover.is_waiting() { 0.0 } else { play.between_ticks }
+  live middle = middle_of(mover, play.current.town.travelers, @between_ticks)
 
   <g
     class="rush order"
@@ -42,7 +43,7 @@ view FreshOrder(mover: Traveler, ticks_left: Int) {
     role="img"
     aria-label="A rush order {mover.city.name}, with {words.tenths(ticks_left)} left"
   >
-    <InSight position={@middle.seen_in(mover.city)}>
+    <InSight position={@middle}>
       <path class="casing" d={diamond}/>
       <path class="diamond" d={diamond}/>
       <g class="tag">

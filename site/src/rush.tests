@@ -39,7 +39,7 @@ test "what an order has left is the same after a pause, and after a drop each wa
   expect tab.is_visible(role(:img, "A rush order above, with 1.0 s left"))
 }
 
-fn middle_of(tab: BrowserTab, selector: Str) -> Point {
+fn drawn_at(tab: BrowserTab, selector: Str) -> Point {
   middle_in_picture(tab, tab.bounding_box(css(selector)))
 }
 
@@ -77,7 +77,7 @@ test "the mark and then the order show at its origin, or at the board's edge if 
       tab.resize(width, 800)
       expected = Point { x: place.x.clamp(edge, layout.width - edge), y: place.y }
       expect is_on_the_stage(tab, part)
-      expect middle_of(tab, "{part} .diamond").distance_to(expected) < slack
+      expect drawn_at(tab, "{part} .diamond").distance_to(expected) < slack
     }
   }
 }
@@ -87,7 +87,7 @@ test "an order's diamond goes with it into the lower city" {
   wait(14s)  // The first order stands in the round pool.
   tab.press("2")
   wait(1s)
-  expect middle_of(tab, ".order .diamond").distance_to(middle_of(tab, ".below .followed .reach"))
+  expect drawn_at(tab, ".order .diamond").distance_to(drawn_at(tab, ".below .followed .reach"))
     < 1.0
 }
 

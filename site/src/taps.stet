@@ -1,6 +1,8 @@
 // Taps on the board and the levers. A browser sends no click if what was pressed moves or is
 // redrawn, or if another finger is down, so each pointer is followed from its press to its release.
+// hits.stet says what a press asks for.
 import page { Rect }
+import ./hits { Target, hit_of, is_mouse }
 import ./picture/layout { Point }
 import ./play { Request }
 
@@ -12,18 +14,40 @@ data Press { pointer_id: Int, request: Request, game_number: Int, start: Point, 
 
 var presses: List<Press> = []
 
-// A pointer has come down on something that makes this request.
-pub fn press(event: PointerEvent, request: Request) {
+// A button on the board. It isn't a real one, so the browser makes no click of Enter.
+pub view BoardButton(target: Target, children: view(), ...g) {
+  <g
+    role="button"
+    tabindex="-1"
+    on.pointerdown={press(event, target)}
+    on.click={click(event, target)}
+    on.keydown.enter={if not event.repeat { play.obey(target.request()) }}
+    ...
+  >
+    children()
+  </g>
+}
+
+// A button on the desk.
+pub view Control(request: Request, children: view(), ...button) {
+  <button
+    on.pointerdown={press(event, :control(request))}
+    on.click={click(event, :control(request))}
+    ...
+  >
+    children()
+  </button>
+}
+
+// A pointer has come down on this target.
+pub fn press(event: PointerEvent, target: Target) {
   forget(event)
-  if request is :follow_and_drop(id) { play.follow(id) }
-  if event.button != 0 { return }
+  hit = hit_of(event, target)
+  if hit.at_press is some(request) { play.obey(request) }
+  if hit.at_release is some(request) { hold(event, request) }
+}
 
-  // A finger may yet scroll the page, and on a Mac, Ctrl makes a right click.
-  if is_fleeting(request) and is_mouse(event) and not event.ctrl {
-    play.obey(request)
-    return
-  }
-
+fn hold(event: PointerEvent, request: Request) {
   start = position(event)
   (x, y) = (start.x - event.x, start.y - event.y)
   control = Rect { x, y, width: event.width, height: event.height }
@@ -50,16 +74,9 @@ pub fn release(event: PointerEvent) {
 pub fn forget(event: PointerEvent) { @presses.retain(it => it.pointer_id != event.id) }
 
 // Only a click that no pointer made is left to obey, such as Enter's on a button.
-pub fn click(event: PointerEvent, request: Request) {
-  if event.click_count == 0 { play.obey(request) }
+pub fn click(event: PointerEvent, target: Target) {
+  if event.click_count == 0 { play.obey(target.request()) }
 }
-
-// Whether the chance may be gone by the end of a click, as a boat sails on.
-fn is_fleeting(request: Request) -> Bool {
-  request is :follow_and_drop(_) | :drop_from(_, _) | :take_back
-}
-
-fn is_mouse(event: PointerEvent) -> Bool { not (event.touch or event.pen) }
 
 fn position(event: PointerEvent) -> Point { Point { x: event.client_x, y: event.client_y } }
 

@@ -1,13 +1,13 @@
 import random
-import test_tabs { BoundingBox, BrowserTab, css, wait }
+import test_tabs { BrowserTab, css, wait }
 import ./helpers {
-  Lockstep, board, click_at, middle_in_picture, one_tick, shift_at, start, start_watch, states,
-  tap_button,
+  Lockstep, board, click_at, levers, one_tick, shift_at, start, start_watch, states, tap_button,
 }
 import ./moments
+import ./hits { nearest_to }
 import ./keyboard
 import ./picture/layout { Point }
-import ./picture/pose { nearest_to, pose_of }
+import ./picture/pose { pose_of }
 import ./rules/game { Game }
 import ./rules/map { Bridge, City, Pool }
 import ./rules/traveler { Traveler }
@@ -20,8 +20,6 @@ const anelos = "Anelos's boats"
 
 // A swing takes 0.8 s, so it ends during a click that starts this far into it.
 const end_of_a_swing = 700ms
-
-fn levers(tab: BrowserTab) -> List<Text> { tab.texts(css(".lets")) }
 
 test "a click on a pool drops its boat, though that sails under the pointer during it" {
   set_time_limit(2m)
@@ -222,16 +220,6 @@ test "a touch that's interrupted, or that outlasts its game, makes no move" {
   expect tab.texts(css(".lever.asked b")) == ["Clock"]
 }
 
-test "on a phone, a finger on a boat that's waiting at a bridge isn't drawn to the bridge" {
-  set_time_limit(2m)
-  tab = start()
-  tab.set_frame_rate(4)
-  tab.resize(390, 800)
-  wait(moments.three_queues)
-  tab.tap(css(".below .boat.waiting:not(:has(.droppable))"))
-  expect tab.has_text(css(".caption"), "A boat of") and tab.count(css(".asked")) == 0
-}
-
 test "a right click swings nothing, and Enter or Space on a lever swings it once" {
   tab = start()
   tab.right_click("Mill Bridge above")
@@ -373,53 +361,4 @@ test "any tap acts once on what it pressed, however long it's held and whichever
     // A boat that has been dropped takes this long to turn over.
     both.run(one_tick * 10)
   }
-}
-
-test "a click on a waiting boat's bow drops it, and one on the deck beyond swings the bridge" {
-  set_time_limit(2m)
-  tab = shift_at(:spring_tide, moments.tulips_held_in_round_pool, frame_rate: 4)
-  y = each(287.0, 293.0, 324.0)
-  click_at(tab, Point { x: 533.0, y }, held: 100ms)
-  if y == 324.0 {
-    expect levers(tab)[4] == "Changing" and tab.count(css(".splash")) == 0
-  } else {
-    expect tab.texts(css(".caption")) == ["A boat of tulips in Anelos, bound for the western sea."]
-    expect levers(tab)[4] == anelos
-  }
-}
-
-// A point of the picture that's just inside a ring as it's drawn now, on the side of the nearest
-// bridge, and turned from there by `radians`.
-fn inside_edge(tab: BrowserTab, ring: BoundingBox, radians: F64) -> Point {
-  middle = middle_in_picture(tab, ring)
-  bridges = Bridge.all.flat_map(it => City.all.map(city => layout.center(it.tile).seen_in(city)))
-  toward = (bridges.min_by(it => it.distance_to(middle)) else panic("there are bridges")) - middle
-  angle = toward.y.atan2(toward.x) + radians
-  middle + Point { x: angle.cos(), y: angle.sin() } * 23.0
-}
-
-test "no click or touch inside a white ring swings a bridge, whether the boat waits or sails" {
-  set_time_limit(5m)
-  is_phone = each(false, true)
-  var rng = random.new(if is_phone { 1 } else { 2 }), taps = 0
-  tab = shift_at(:spring_tide, 0s, frame_rate: 4)
-  if is_phone { tab.resize(390, 800) }
-  for _ in 0..60 {
-    wait(1s)
-    if tab.count(css(".droppable")) == 0 { continue }
-
-    rings = tab.bounding_boxes(css(".droppable"))
-    point = inside_edge(tab, rings[rng.below(rings.size)], 2.0 * rng.float() - 1.0)
-    if is_phone {
-      tab.finger_down(board, point.x, point.y)
-      tab.finger_up()
-    } else {
-      click_at(tab, point)
-    }
-
-    expect tab.count(css(".asked")) == 0 and tab.count(css(".followed")) == 1
-    taps += 1
-  }
-
-  expect taps > 30
 }

@@ -1,7 +1,7 @@
 // The travelers on the board, and the count of those who wait at each bridge.
-import page
+import ./hits { reach }
 import ./picture/layout { Point }
-import ./picture/pose { is_in_a_ring, nearest_to, pose_of, pulled_over, reach }
+import ./picture/pose { pose_of, pulled_over }
 import ./picture/vehicles { Boat, Cart }
 import ./play
 import ./rules/map { Bridge, City, Mode }
@@ -27,7 +27,8 @@ pub view Traffic(city: City, mode: Mode) {
   }
 }
 
-// A browser draws a finger to whatever is near that hears clicks, so this has to hear them too.
+// It isn't a button, and never has the focus. But a browser draws a finger to whatever is near that
+// hears clicks, so this has to hear them too.
 view Vehicle(mover: Traveler) {
   live placed = pose_of(mover, play.between_ticks)
   live aside = pulled_over(mover, play.current.town.travelers)
@@ -40,8 +41,8 @@ view Vehicle(mover: Traveler) {
     transform={@placed.position.translation()}
     opacity={@placed.opacity.round_to(2)}
     role="presentation"
-    on.pointerdown={press_nearest(event)}
-    on.click={taps.click(event, :follow_and_drop(mover.id))}
+    on.pointerdown={taps.press(event, :traveler(mover.id))}
+    on.click={taps.click(event, :traveler(mover.id))}
   >
     // The body glides aside, but the ring is always just where a tap finds it.
     <circle class="reach" class.droppable={mover.can_drop()} cx={@aside.x} cy={@aside.y} r={reach}/>
@@ -52,22 +53,6 @@ view Vehicle(mover: Traveler) {
       }
     </g>
   </g>
-}
-
-// In a queue, one traveler's reach lies over the next, so it's the nearest that's meant.
-pub fn press_nearest(event: PointerEvent) {
-  if nearest_to(in_picture(event), play.current.town.travelers, play.between_ticks) is some(id) {
-    taps.press(event, :follow_and_drop(id))
-  }
-}
-
-pub fn is_on_a_ring(event: PointerEvent) -> Bool {
-  is_in_a_ring(in_picture(event), play.current.town.travelers, play.between_ticks)
-}
-
-fn in_picture(event: PointerEvent) -> Point {
-  board = page.rect(".action") else panic("travelers are drawn on the board")
-  Point { x: event.client_x - board.x, y: event.client_y - board.y } * (layout.width / board.width)
 }
 
 pub view FollowedRoute(city: City) {

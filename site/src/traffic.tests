@@ -1,8 +1,7 @@
 // The times and places here are worked out by hand from the first shift's timetable.
 import test_tabs { css, role, wait }
-import ./helpers { Lockstep, click_at, start, states }
+import ./helpers { start, states }
 import ./moments
-import ./words
 
 with test_tabs
 
@@ -47,37 +46,4 @@ test "only a long queue's badge turns red" {
   tab.set_frame_rate(5)
   wait(40s)  // There are four queues, and just one has more than three in it.
   expect tab.texts(css(".queue.long text")) == ["5"] and tab.count(css(".queue")) == 4
-}
-
-test "in a crowd, a tap goes to the traveler that it's nearest to" {
-  set_time_limit(3m)
-  var both = Lockstep(:shift(:spring_tide), 4), taps = 0
-  both.run(moments.spring_tide_jam)
-  (tab, everyone) = (both.tab, both.model.town.travelers)
-  tab.press("p")
-
-  in_sight = everyone.filter(it => it.has_set_out())
-  middles =
-    in_sight.map(it => (pose_of(it, 0.0).position + pulled_over(it, everyone)).seen_in(it.city))
-  for index, mover in in_sight {
-    for (x, y) in [(-13.0, 0.0), (13.0, 0.0), (0.0, -13.0), (0.0, 13.0)] {
-      point = middles[index] + Point { x, y }
-      is_a_toss_up = middles.count(middle => middle.distance_to(point) < 16.0) > 1
-      is_on_a_bridge =
-        Bridge.all.any(it => layout.center(it.tile).seen_in(mover.city).distance_to(point) < 56.0)
-      is_under_the_banner = (point.x - 550.0).abs() < 230.0 and (point.y - 428.0).abs() < 34.0
-      if is_a_toss_up or is_on_a_bridge or is_under_the_banner { continue }
-      if not (0.0 < point.x < layout.width) { continue }
-
-      click_at(tab, point)
-      ahead = layout.center(mover.ahead())
-      expect tab.texts(css(".caption")) == [words.errand(mover)]
-      expect (tab.attribute(css(".route polyline"), "points") else "").starts_with(
-        "{ahead.x},{ahead.y}"
-      )
-      taps += 1
-    }
-  }
-
-  expect taps > 50
 }

@@ -17,11 +17,6 @@ table lane_offset(mode: Mode) -> F64 {
 
 const berth_offset = 6.0
 
-// How far from its middle a traveler can be tapped. A boat's ring is drawn there, and its line
-// stands out a little further.
-pub const reach = 25.0
-const ring_overhang = 1.5
-
 pub fn pose_of(traveler: Traveler, between_ticks: F64) -> Pose {
   (behind, tile, ahead) = (traveler.behind, traveler.tile, traveler.ahead())
   lane = lane_offset(traveler.mode())
@@ -62,23 +57,9 @@ fn berth(traveler: Traveler) -> Point {
 }
 
 // Where a traveler's middle is drawn in the whole picture.
-fn middle_of(traveler: Traveler, everyone: [Traveler], between_ticks: F64) -> Point {
+pub fn middle_of(traveler: Traveler, everyone: [Traveler], between_ticks: F64) -> Point {
   middle = pose_of(traveler, between_ticks).position + pulled_over(traveler, everyone)
   middle.seen_in(traveler.city)
-}
-
-// The id of the traveler that's drawn nearest to a point of the whole picture.
-pub fn nearest_to(point: Point, everyone: [Traveler], between_ticks: F64) -> Int? {
-  in_sight = everyone.filter(it => it.has_set_out())
-  in_sight.min_by(it => middle_of(it, everyone, between_ticks).distance_to(point))?.id
-}
-
-// Whether a point of the whole picture is in the white ring of a boat that can be dropped.
-pub fn is_in_a_ring(point: Point, everyone: [Traveler], between_ticks: F64) -> Bool {
-  everyone.any(
-    it => it.can_drop()
-      and middle_of(it, everyone, between_ticks).distance_to(point) <= reach + ring_overhang
-  )
 }
 
 fn mix(from: Point, to: Point, share: F64) -> Point { from + (to - from) * share }
