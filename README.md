@@ -1,120 +1,110 @@
 # The City and Its Reflection
 
-A game for the browser. You keep the six drawbridges of Solena, a canal city, and of Anelos, which hangs upside down beneath it. Raising a bridge for the boats in one city lowers its reflection for the carts in the other.
+This is a game for the browser, about sharing a few bridges fairly. You keep the six drawbridges of Solena, a canal city, and of Anelos, which hangs upside down beneath it. Raising a bridge for the boats in one city lowers its reflection for the carts in the other. The aim is to get everyone home, and to keep neither city waiting.
 
-It's written in Stet, and drawn in HTML and SVG. Stet's pages are experimental, and this one has only been tried in Chromium.
+## Starting it
 
-    stet run --watch    # serves it locally, and needs Node 22.15 or later
-    stet test           # some of the tests need Chromium
-    stet prove
+The game is written in Stet, and drawn in HTML and SVG. Run this with Node 22.15 or later, and open the address that it prints.
 
-## How to play
+    stet run --watch
 
-- **Tap a bridge** in either city to swing both. A pair that's in use lets nobody new on, and swings once it's clear. A second tap takes the first back. The keys are Q W E and A S D.
-- **Tap a boat in still water,** or its pool, to drop it into the other city. The keys are 1 2 3 above, and Z X C below.
-- **U takes back the latest drop,** once, for 3 s of play. The boat returns to the city that it was dropped from, at the spot that it has reached, unless it's at a bridge or home. Nothing is refunded: its waiting stays with the city where it stood, and a rush order keeps just what it has left.
-- **Tap a cart, or any other boat,** to see its route and where it's bound. N and B follow the next traveler and the one before, and F drops the followed boat. R follows the fresh rush order that has the least left.
-- **P pauses.** You can follow travelers in a pause, but can't make a move.
+Stet's pages are experimental, and this one has only been tried in Chromium.
 
-There are four shifts, and each has the same traffic every time. A shift ends when everyone is home, or at the closing bell, and the result compares the two cities' waiting. Getting everyone home wins a star. The other two go by the city that waited longer. A star that can no longer be won is struck out on the desk. The browser keeps your best result in each shift.
+## Playing it
+
+- **Tap a bridge** in either city, or its lever on the desk, to swing the pair. The keys are Q W E and A S D.
+- **Tap a boat that has a white ring,** or its pool of still water, to drop it into the other city. The keys are 1 2 3 above, and Z X C below.
+- **Press U** within 3 s to take back the latest drop.
+- **Tap a cart, or any other boat,** to follow it and see its route. N and B follow the next traveler and the one before, and F drops the followed boat.
+- **Press P** to pause. You can follow travelers in a pause, but you can't make a move.
+
+There are four shifts, and each has the same traffic every time. Getting everyone home before the closing bell wins a star, and two more go by the city that waited longer.
+
+The Long Watch is a harder game, in which you score by getting rush orders home before they spoil. There, R follows the fresh order that has the least time left.
+
+### An example
+
+1. Choose **Start First Light**, and press **A** straight away. Eel's lever says "Changing", and then "Anelos's boats". Eel Bridge is now down in Solena, and up in Anelos.
+2. Wait about seven seconds, until a boat of tulips has stopped in Solena's west pool. The caption says "A boat is waiting in still water. Tap it to drop it into the other city."
+3. Press **1**. The boat drops, and the caption says "A boat of tulips in Anelos, bound for the windmill." It sails under Eel Bridge and stops at Mill Bridge, whose lever says "1 below".
+4. Press **Q**. Mill's lever changes to "Anelos's boats", and the tulips sail on to the windmill.
+
+## The finer rules and limits
+
+### Bridges and traffic
+
+- A pair that has been asked to swing lets nobody new on, and swings once it's clear. A second tap calls the swing off.
+- A cart takes the shortest open route. If there's none, it takes the one with the fewest shut bridges, and queues at the first.
+- A queue pulls over for those whose way is open. Anyone else waits behind it, and is counted on the badge of their own shut bridge, which may be far off.
+- Whoever would close a circle of waiting goes on instead, so two carts that have to turn round into each other's places swap them.
+- Two who wait on one spot lie side by side. A third may hide one of them, whom N and B still reach.
+
+### Dropping and taking back
+
+- A boat can't change cities while it's at a bridge, since that bridge lies flat in the other city. That lasts 1.8 s, from when the bridge lets it in until it has crossed the tile beyond. So a boat that sails through the round pool has its ring for only 0.6 s, and one that's dropped from the head of a queue usually goes straight under the bridge, where it can't be taken back.
+- A take-back needs no still water. It returns the boat to the city that it came from, at the spot that it has reached, unless it's home.
+- Exactly 3 s after a drop is still in time. The 3 s stop in a pause, but run on while the boat is at a bridge. Swinging bridges, following others and a drop that's refused all leave the chance.
+- A drop can be taken back once, and a take-back can't itself be taken back. Dropping the boat back by hand is a new drop.
+- Nothing can be taken back in a pause, behind the menu or after a game has ended, and a new game forgets the drop.
+
+### Waiting and stars
+
+- A city's waiting is all the time that its carts and boats stand still, even out of sight. A detour isn't waiting. A boat that changes cities leaves its waiting with the city where it stood.
+- Each total is rounded down to a second, and the comparison, the stars and the records all go by that.
+- A shift ends when everyone is home, or at the bell. A star that can no longer be won is struck out on the desk, though the first is lost only at the bell.
 
 ### The Long Watch
 
-A watch has a number from 1 to 9999, which settles its traffic. Ordinary carts and boats come for five minutes, 30, 40, 50, 60 and then 70 a minute in the two cities together, and the bell is 45 s later. Everything else works as in a shift.
+- A watch's number, from 1 to 9999, settles its traffic. It may be typed with spaces round it or zeros before it. Until a reload, the menu offers the number that was last played.
+- Ordinary travelers come for five minutes, at 30, 40, 50, 60 and then 70 a minute, and the bell rings 45 s later. Each city gets half of them, and three in five are carts.
+- A rush order sets out every 10 s from 0:10 to 5:00, in Solena and Anelos by turns. It's announced 5 s before, in words and by a mark on the board. Half of the orders are carts, each has a bridge on its way, and none has right of way.
+- An order stays fresh through 3 s of waiting in all, and any more spoils it, after which it's an ordinary traveler. Moving and changing cities leave its time as it is. That time is shown rounded down to a tenth of a second, and an order or a mark that's out of sight is shown at the board's edge.
+- A watch ends at the third spoiled order, when twelve are waiting at once in one city, when everyone is home, or at the bell. If several happen together, the first of those is the reason.
+- The score is the number of orders that got home fresh. All that get home or spoil in the last moment count, and those still on the way don't.
 
-- **A rush order** sets out every 10 s, from 0:10 to 5:00, in Solena and Anelos by turns. It's announced 5 s before, in words and by a mark on the board. Each has a bridge on its way, and none has right of way.
-- **It stays fresh** through 3 s of waiting in all, even out of sight, and spoils at any more. Moving, dropping and taking back leave that time as it is. A spoiled order goes on as an ordinary traveler.
-- **The watch ends** at the third spoiled order, when twelve are waiting at once in one city, when everyone is home, or at the bell. If several happen together, the first of those is the reason.
-- **The score** is the orders that got home fresh, including any in the last moment. The browser keeps one best watch: the higher score, and then the less waiting in the slower city. A full tie, a score of 0 or a watch that's abandoned changes nothing.
+### Records
 
-### The finer rules
+- The browser keeps your best win in each shift, and one best watch. A watch is better if it has a higher score, or the same score with less waiting in the slower city. A full tie, a score of 0 or an abandoned watch changes nothing.
+- A game doesn't outlast a reload. A browser that crashes may lose a record that was set in the last minute, and one whose storage is full says that it couldn't save.
 
-The owner has settled these:
+### Taps, keys and screens
 
-- Exactly 3 s after a drop is still in time to take it back. A pause stops the 3 s, and starting a game forgets the drop. Tapping bridges, following others and a drop that's refused don't use up the chance. A take-back isn't a drop, so it can't be taken back. U does nothing in a pause, or behind the menu.
-- A boat that's at a bridge isn't taken back, since that bridge lies flat in the other city, and may have carts on it. So from when a bridge lets the boat in until it has crossed the tile beyond, which takes 1.8 s for each bridge, U changes nothing and the button is disabled. The 3 s run on, and U works again if the boat is clear in time. A boat that was waiting at a shut bridge usually goes under its reflection as soon as it's dropped, so this is common.
-- A boat can't be dropped from when a bridge lets it in until it has crossed the tile beyond. So one that sails through the round pool can be dropped for only 0.6 of its 1.8 seconds there. Its white ring shows when.
-- A traveler with a shut bridge on its own way doesn't pass a queue for another bridge. It waits behind that queue, and is counted on the badge of its own bridge, which may be far off.
-- A detour isn't waiting, so a city isn't charged for a cart that's sent the long way round.
-- Neither a shift nor a watch outlasts a reload. Only records are kept. A browser that crashes may lose one that was set in the last minute, and one whose storage is full says that it couldn't save.
-- The keys go by letter, and not by place. So they lie elsewhere on some keyboards, and a layout without Latin letters can't work the bridges by key.
-- A pause loses the keyboard's focus, so whoever plays by Tab and Enter has to find their lever again.
-- In a short window, such as 1366 by 650, the foot of the desk takes a scroll. So can a watch's caption on a phone.
+- A tap acts once, on what was under it when it was pressed. Where travelers are close together it goes to the nearest, and inside a white ring it never swings a bridge. While a dropped boat turns over, which takes under half a second, it has no ring and taps pass through it.
+- A press on a traveler follows it at once, even by the right button. A mouse also drops a boat or takes it back at the press, since the chance may be gone by the release. Every other move waits for the release, so a finger is too late if the ring or the 3 s have gone by the time that it lifts.
+- A right click makes no move. Nor does a finger that slides away or scrolls the page, or a mouse that's dragged off a bridge or its lever.
+- Two fingers on the board or the levers are two taps, so a pinch to zoom has to start elsewhere. The browser hides a finger that comes down while another is scrolling.
+- The keys go by letter and not by place, so a layout without Latin letters can't work the bridges. A pause loses the keyboard's focus, so whoever plays by Tab and Enter has to find their lever again.
+- On a phone, the title is hidden during play, and no button shows its key. A watch's caption may take a scroll there, and so may the foot of the desk in a short window, such as 1366 by 650.
 
-Where the brief and the ticket were silent:
+## What is proved
 
-- A city's waiting is all the time that its carts and boats stand still, including any that are queued out of sight. The total is rounded down to a second, and the comparison and the stars go by that. A dropped boat leaves its waiting with the city where it stood.
-- Dropping a boat back by hand is a new drop, which can be taken back in its turn. Nothing can be taken back once a game has ended.
-- A bridge that has been asked to swing isn't available to anyone who isn't already on it.
-- A cart with no open route takes the one with the fewest shut bridges, and queues at the first.
-- A queue pulls over for those whose way is open. Two who wait on one spot lie side by side. A third, such as a boat that's dropped there, may hide one of them, which N and B still reach.
-- Whoever would close a circle of waiting goes on instead. So two carts that have to turn round into each other's places swap them.
-- Where travelers are close together, a tap goes to the nearest. A tap inside a boat's white ring is for a traveler, and never swings a bridge.
-- While a dropped boat turns over, which takes under half a second, it shows no ring and taps pass through it.
-- A tap on the board or the levers acts once, on what was under it when it was pressed. A mouse drops a boat or takes it back at the press, since the chance may be gone by the release. Every other move is made at the release, and not by a mouse that has been dragged off, a finger that has slid away or scrolled the page, or a right click.
-- So a finger drops nothing if the boat has lost its ring by the time that it lifts. Until then it may be a scroll, and a boat only ever drops through still water.
-- Two fingers on the board or the levers are two taps, so a pinch to zoom has to start somewhere else. The browser hides a finger that comes down while another is already scrolling the page.
-- In a watch, each city gets half of the ordinary travelers, and about three in five are carts. Half of the rush orders are carts.
-- An order that's fresh and still on the way when a watch ends counts as neither home nor spoiled. If two spoil in the last moment, both count.
-- What an order has left is shown rounded down to a tenth of a second. An order or a mark that's out of sight is shown at the board's edge, and R follows that order too.
-- Two watches with the same score are compared by whole seconds of waiting.
-- A watch's number may have spaces round it or zeros before it. Until a reload, the menu offers the number that was last played.
-- A shift's first star is lost only at the bell.
-- On a phone, the page's title is hidden during play, to make room for the desk. No button shows its key there.
+`stet prove` proves these rules, of shifts and watches alike, in site/src/rules. A game moves in ticks, twenty to the second. The proofs stop at the page, they don't say that anyone gets home, and they say nothing of a call that panics or never ends.
 
-## The rules that it keeps
+- **Bridges.** At most one of a pair is open to boats, and it lets boats in just when its reflection lets carts on. A pair swings only when it's asked to, and then moves just while neither bridge is in use. A cart is only ever on a flat bridge, and a boat under a fully raised one. That "in use" covers everyone who's drawn touching a bridge is only tested.
+- **Routes.** A traveler follows its route a tile at a time, by the bridges of its own city as they are now. If any way is open, the route is the shortest open way from the tile ahead. That a route is always found is only tested, and checked as the game runs.
+- **Queues.** A traveler stops only before a shut bridge, or else clear of the bridges and just behind someone in its city. Before an open bridge, that can be anyone up to the next shut one. With an open route, it stops only for someone who's moving. All that is proved of each traveler's own move, so a queue can take some ticks to start up. No tick leaves a circle of waiting. That only those in a circle leave their queue early, and how many fit beyond a bridge, are only tested.
+- **Drops.** A boat can be dropped just when it's in still water and clear of the bridges, and a pool picks the one that has stood longest. The latest drop can be taken back once, just when at most 3 s have passed and the boat is neither home nor at a bridge. Either move changes that boat's city, and leaves its cargo, its destination, its spot, everyone else, the bridges and the waiting as they were. A refusal changes nothing, and nothing else changes anyone's city. Which tiles are still water is only tested.
+- **Journeys.** Travelers set out from their origins in the timetable's order, as soon as they're due and no sooner. Each is then on the way until it reaches its destination, and home from then on. What's in a timetable, and that it's in order of time, are only tested. That each journey joins two different places of its own kind is checked as the game runs.
+- **Results.** A city is charged for all the time that its own travelers stand still, and for no other. A game ends just as described above, and its result gives each city's waiting and how many aren't home. The stars follow the shift's targets, more waiting never earns more, and in mid-shift the second or third is out of reach just when a city has waited past its target.
+- **Rush orders.** An order starts with 3 s, loses time just while it's waiting, and spoils if it waits with none left. It scores just when it gets home unspoiled, and once it has scored or spoiled, that never changes. The most urgent is the fresh one on the way with the least left, and the earliest in a tie. Announcing orders, looking up what each has left, and counting those that scored or spoiled are only tested.
+- **Records.** A record is replaced just by a better result, as described above, and a shift's stars are the most that have been won in it. That the page enters each finished game, under the right shift or watch, is only tested.
 
-The rules in this table are proved, in site/src/rules, of shifts and watches alike. A game moves in ticks, twenty to the second, and changes only by a tick, a tap on a bridge, a drop or a take-back. The proofs share three gaps:
+The compiler also checks that the clock makes no move for you, and that every move goes through one of three functions in play.stet or is the automatic keeper's. That only your controls call those, and that the keeper plays only behind the menu, is only tested.
 
-- **They stop at the page.** What it draws, says and saves is only tested. So are its clock, its pause, and that each control makes the right move.
-- **They don't say that anyone gets home.** That queues clear is only tested.
-- **They say nothing about a call that panics or never ends.**
+## What is only tested
 
-| Rule | Claims | Where else the proof stops |
-|-|-|-|
-| Of each pair of bridges, at most one is open to boats. It lets boats in just when its reflection lets carts on. | pair.stet | |
-| Neither bridge of a pair moves while either is in use. Only a tap asks a pair to swing, and it then moves whenever it's empty. A cart is only ever on a flat bridge, and a boat under a fully raised one, so the two never meet. | town.stet, game.stet | That "in use" covers everyone who's touching a bridge is only tested. |
-| A route goes by the bridges as they are now, in the traveler's own city. If any way is open, it's the shortest open way. | route.stet, map.stet, town.stet | It's the shortest from the tile ahead, which a traveler always enters before it turns round. That a route is always found is only tested. |
-| A traveler follows its route a tile at a time. Only a drop or a take-back changes its city, and a tap on a bridge moves nobody. | town.stet, game.stet | |
-| A traveler stops only before a shut bridge, or else clear of the bridges and just behind someone in its city. Before an open bridge, that can be anyone from there to the next shut one. With an open route, it stops only for someone who's moving. | queueing.stet, town.stet | That's proved of each traveler's move, and not of a whole tick, so a queue can take a tick for each traveler to start up. How many fill the room beyond a bridge is only tested. |
-| No tick leaves travelers queued for each other in a circle, however long. | queueing.stet, town.stet | That only those in a circle leave their queue early is only tested. |
-| A boat can be dropped just when it's in still water and clear of the bridges. It keeps its cargo, its destination and its spot. Nobody else changes. | traveler.stet, town.stet, game.stet | Which tiles are still water is only tested. |
-| Only the latest drop can be taken back, and only once. That works just when at most 3 s have passed, and the boat is neither home nor at a bridge. A refusal changes nothing. | traveler.stet, town.stet, game.stet | It's the page that refuses in a pause, behind the menu and after a game has ended. The last of those has no test. |
-| A take-back returns the boat to the city that it was dropped from, with its cargo, its destination and its spot. No other traveler or bridge changes, and nor does either city's waiting. | town.stet, game.stet | |
-| Of the boats that can drop from a pool, the pool picks the one that has stood longest since it last moved or changed cities. | town.stet | |
-| Travelers set out from their origins in the timetable's order, as soon as they're due and no sooner. | game.stet | What's in a timetable, and that it's in order of time, are only tested. |
-| Everyone who has set out is either on the way or home. A traveler is home just when it reaches its destination. | town.stet, game.stet | |
-| A city is charged for all the time that its own travelers stand still, and for no other. | town.stet, ledger.stet, game.stet | The chart, the badges and "Most at once" are only tested. |
-| A shift ends just when everyone is home, or at the bell. Its result gives each city's waiting, and how many aren't home. A city's figure is the greater only if it really waited longer. | game.stet | Waiting is compared in whole seconds, here and for stars and records. |
-| The stars follow the shift's targets, and more waiting never earns more. In mid-shift, the second or third is out of reach just when a city has waited past its target. | game.stet | |
-| A rush order starts with 3 s. It loses time just while it's waiting, and spoils if it waits with none left. Its time never goes back up, and a tap, a drop or a take-back leaves it as it is. | orders.stet, game.stet | When it's announced is only tested. |
-| An order scores just when it gets home unspoiled. Once it has scored or spoiled, that never changes. | orders.stet, game.stet | Adding up the score is only tested. |
-| A watch ends just when three orders have spoiled, twelve are waiting in one city, everyone is home, or the bell rings. The first of those that holds is the reason. | game.stet, ledger.stet | Counting the spoiled orders is only tested. |
-| The most urgent order is the fresh one on the way with the least left, and the earliest in a tie. | game.stet | Looking up what each has left is only tested. |
-| The best watch is replaced just by a higher score, or by an equal one with less waiting in the slower city. A score of 0 never counts. | best.stet | That every finished watch is entered, and no abandoned one, is only tested. |
-| A result changes only its own shift's record, and only if it's a better win. A shift's stars are the most that have been won in it. | best.stet | That each result is entered under the right shift is only tested. |
+`stet test` runs the tests, some of which need Chromium. They cover these too.
 
-The compiler also checks that a shift's or a watch's clock makes no move for you (play.stet). Every move goes through one of the page's three functions for them, or is a tap or a drop by the automatic keeper (app.stet). That only your controls call those functions, and that the keeper plays only behind the menu, is only tested.
-
-These are only tested, too:
-
-- Nobody stops on a bridge, and any jam can be cleared. Travelers go one behind another, and don't wait for oncoming traffic or for the other city's. Once the traffic has settled, every queue leads up to a shut bridge.
-- Three stars can be won in every shift, at a move every second and a half. That's by the automatic keeper that plays behind the menu. No person has tried the targets.
-- The watch is fair. Over watches 1 to 5, a keeper in keeper.tests that makes a move every second and a half, and sees only those who have set out, averages 20 or more (27.6 today). Tapping all six bridges on a beat of 2 to 15 s averages under 10 (at best 5.8 today), whichever second of the first beat it starts on. No person has tried a watch.
-- A watch's traffic is as described above, and each shift's is what it was before there were watches.
-- A tap acts once on what it pressed, by a mouse or by up to three fingers at once, and none inside a white ring swings a bridge. Touch has only been emulated. That taps pass through a boat that's turning over has no test.
-- What the page draws and says, and what its taps and keys do. The keeper's moves in each shift, and in one whole watch, are made by the keys, with no time taken to pick a boat, and it has to end as the rules alone say.
-
-Two rules are checked as the game runs, and would panic: that an errand joins two different places for the same kind of traffic, and that a route was found.
+- Any jam can be cleared, and once the traffic has settled, every queue leads up to a shut bridge. Travelers go one behind another, and never stop on a bridge or wait for oncoming traffic.
+- The page draws, says and saves what it should, and its clock, its pause, its taps and its keys work as described, in the example too. All four shifts and one whole watch are played by the keys, and have to end as the rules alone say. Touch is only emulated, and that taps pass through a boat that's turning over has no test.
+- The automatic keeper wins three stars in every shift, at a move every second and a half.
+- Over watches 1 to 5, a keeper at that pace averages a score of 20 or more, and swinging all six bridges on a beat of 2 to 15 s averages under 10. No person has tried a watch, or the shifts' targets.
 
 ## The code
 
-- site/src/rules is the game, in whole numbers, with no vars or views. Start at town.stet. The watch's traffic is in watch.stet, and its rush orders are in orders.stet.
-- site/src/picture has the drawings. Each is drawn once for each city, and the lower city is flipped and recolored.
-- site/src/play.stet has the page's state and its clock, taps.stet follows each finger and the mouse, and the files beside them have the views. The styles are in site/style.css and site/styles.
+- The game itself is in site/src/rules, in whole numbers, with no vars or views. Start at town.stet and game.stet. Nothing runs in the files whose names end in `_spec` or `_proof`.
+- The drawings are in site/src/picture. Each is drawn once for each city, and the lower city is flipped and recolored.
+- The page's state and its clock are in site/src/play.stet, which obeys each `Request` that a key or a tap makes. Beside it, hits.stet decides what a press hit, taps.stet follows it to its release, and the other files have the views. The styles are in site/style.css and site/styles.
+- The page's tests share helpers.tests, and moments.tests names the times that they wait for.
 
-It uses Stet's look, icons, dialog, shortcuts and data table. It leaves out three parts that might have fitted:
-
-- Toasts would cover the levers in mid-game, so hints and announcements go in lines of their own.
-- Tooltips need a pointer that rests, and the travelers move.
-- Zoomable zooms at a double tap, which here takes back a swing, and both cities have to stay in view.
+The page uses Stet's look, icons, dialog, shortcuts and data table. It leaves out toasts, which would cover the levers in mid-game, and tooltips, which need a pointer that rests while the travelers move. It also leaves out zoomable, since a double tap here calls off a swing, and both cities have to stay in view.

@@ -1,5 +1,5 @@
 import test_tabs { BrowserTab, css, open_tab, wait }
-import ./helpers { start, start_watch, states }
+import ./helpers { levers, start, start_watch, states }
 import ./moments
 
 with test_tabs
@@ -9,6 +9,36 @@ test "the lower city is the upper one, flipped about the waterline" {
   expect tab.count(css(".above .house")) == tab.count(css(".below .house"))
   expect tab.count(css(".above .house")) > 0
   expect tab.attribute(css(".scenery .below"), "transform") == "matrix(1 0 0 -1 0 856)"
+}
+
+test "the example in README.md goes as shown, for a quick player or a slow one" {
+  set_time_limit(2m)
+  delay = each(0s, 3s)
+  tab = start()
+  wait(delay)
+  tab.press("a")
+  expect levers(tab)[3] == "Changing"
+  wait(1s)
+  expect levers(tab)[3] == "Anelos's boats"
+  expect states(tab, "Eel") == ["open to carts", "open to boats"]
+
+  wait(6s)
+  expect tab.count(css(".above .boat.waiting:has(.droppable) .tulips")) == 1
+  expect tab.texts(css(".caption"))
+    == ["A boat is waiting in still water. Tap it to drop it into the other city."]
+
+  wait(delay)
+  tab.press("1")
+  expect tab.texts(css(".caption")) == ["A boat of tulips in Anelos, bound for the windmill."]
+  wait(3s + delay)
+  expect tab.count(css(".below .followed.waiting")) == 1
+  expect tab.texts(css(".held.below"))[0] == "1 below"
+
+  tab.press("q")
+  wait(1s)
+  expect levers(tab)[0] == "Anelos's boats"
+  wait(3s)
+  expect tab.count(css(".boat .tulips")) == 0
 }
 
 test "on a phone, the page fits and a bridge is large enough for a finger" {
