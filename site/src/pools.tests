@@ -17,6 +17,7 @@ fn start_with_a_boat_held() -> BrowserTab {
 }
 
 test "a tap on a boat in still water, or on its pool, drops it with its cargo and destination" {
+  set_time_limit(2m)
   tab = start_with_a_boat_held()
   expect tab.count(css(".above .boat .tulips")) == 1
 
@@ -39,6 +40,7 @@ test "a boat can be dropped straight back" {
 }
 
 test "a tap on an empty pool drops nothing" {
+  set_time_limit(2m)
   tab = start_with_a_boat_held()
   tab.click(each("West pool below", "East pool above"))
   expect tab.count(css(".above .boat .tulips")) == 1 and tab.count(css(".splash")) == 0

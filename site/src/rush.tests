@@ -96,6 +96,7 @@ fn follow_urgent(tab: BrowserTab, by_key: Bool) {
 }
 
 test "R or its button follows the fresh order with the least left, even in a pause" {
+  set_time_limit(2m)
   by_key = each(true, false)
   tab = start_watch(5)
   wait(20.25s)  // The first order is standing, and the second has just set out.

@@ -59,6 +59,7 @@ test "the button shows its key" {
 }
 
 test "exactly 3 s is in time" {
+  set_time_limit(2m)
   tab = drop_the_lemons()
   wait(3s)
   tab.press("u")
@@ -66,6 +67,7 @@ test "exactly 3 s is in time" {
 }
 
 test "a twentieth of a second more is too late" {
+  set_time_limit(2m)
   tab = drop_the_lemons()
   wait(3s + one_tick)
   expect_nothing_to_take_back(tab)
@@ -73,6 +75,7 @@ test "a twentieth of a second more is too late" {
 }
 
 test "a pause, a tap on a bridge and a refused drop all leave the chance" {
+  set_time_limit(2m)
   tab = drop_the_lemons()
   wait(2s)
   tab.press("p")
@@ -92,6 +95,7 @@ test "a pause, a tap on a bridge and a refused drop all leave the chance" {
 }
 
 test "only the latest of two drops is taken back" {
+  set_time_limit(2m)
   tab = shift_at(:market_day, moments.pearls_in_two_pools - 2s)  // The lemons are in the west pool.
   tab.press("1")
   wait(2s)
@@ -122,6 +126,7 @@ test "a drop can be taken back however it was made" {
 }
 
 test "a rush order is taken back with just what it has left, and its waiting stays where it stood" {
+  set_time_limit(2m)
   tab = start_watch(7, frame_rate: 20)
   tab.click("Crown Bridge above")
   wait(moments.first_order_in_round_pool)

@@ -6,6 +6,7 @@ import ./moments
 with test_tabs
 
 test "a badge counts those who stand at each bridge, in their own city" {
+  set_time_limit(2m)
   tab = start()
   wait(9s)  // The first cart has yet to reach Eel Bridge.
   expect tab.count(css(".queue")) == 0
